@@ -1,0 +1,3 @@
+# store-extract
+
+Extracts chosen stores from a pipe-delimited sales register.

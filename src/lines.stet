@@ -1,0 +1,48 @@
+// The syntax of one line of a register, such as |C170|1|RICE|9,90|. Lines stay as bytes, since
+// registers are usually in Latin-1 and have to be copied exactly.
+
+// A record code: four digits or capital letters.
+pub type Code = distinct [u8; 4]
+
+// A block is named by the first character of its records' codes.
+pub type Block = u8
+
+pub const header_code = Code(['0', '0', '0', '0'])
+
+pub fn Code.read(text: [u8]) -> Code? {
+  [a, b, c, d] = text else return none
+  if not text.all(byte => byte is '0'..='9' | 'A'..='Z') { return none }
+  Code([a, b, c, d])
+}
+
+pub Code is Shown {
+  fn text(self) -> Text { @value.utf8_lossy() }
+}
+
+pub fn Code.block(self) -> Block { @value[0] }
+
+pub fn opener_of(block: Block) -> Code { Code([block, '0', '0', '1']) }
+
+pub fn closer_of(block: Block) -> Code { Code([block, '9', '9', '0']) }
+
+// Returns none unless the line starts with a code between pipes, and ends with a pipe.
+pub fn code_of(line: [u8]) -> Code? {
+  if line.size < 6 or line[0] != '|' or line[5] != '|' or not line.ends_with("|") { return none }
+  Code.read(line[1..5])
+}
+
+// The code doesn't count as a field.
+pub fn field_count(line: [u8]) -> Int { line.count(byte => byte == '|') - 2 }
+
+// Field 0 is the first one after the code. The line has to have that field.
+pub fn field(line: [u8], index: Size) -> [u8] {
+  line.split('|').get(index + 2) else panic("a line's fields are counted when it's read")
+}
+
+// Returns a field's text for a message, reading it as Latin-1 unless it's UTF-8.
+pub fn quoted(bytes: [u8]) -> Text {
+  if bytes.utf8() is some(text) { return "\"{text}\"" }
+  var text = "\""
+  for byte in bytes { text.push_char(Char(byte)) }
+  text + "\""
+}

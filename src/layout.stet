@@ -1,0 +1,19 @@
+// What a layout says about each kind of record. layout_file.stet reads and checks one.
+import ./lines { Code }
+
+pub data Kind {
+  code: Code,
+  fields: List<Text>,
+  // The kinds that this one is under, from its block's opener down to its parent.
+  ancestors: List<Code> = [],
+}
+
+// The kinds are in the order of the layout's file. They include every block's opener.
+pub data Layout { kinds: Map<Code, Kind> }
+
+pub fn Kind.depth(self) -> Size { @ancestors.size }
+
+// Returns the codes from the block's opener down to this kind itself.
+pub fn Kind.path(self) -> List<Code> { @ancestors + [@code] }
+
+pub fn Kind.is_opener(self) -> Bool { @code == lines.opener_of(@code.block()) }

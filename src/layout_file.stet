@@ -1,0 +1,91 @@
+// Reads a layout, and refuses one that the rest of the program couldn't follow. README.md describes
+// the format.
+import ./layout { Kind, Layout }
+import ./lines { Code }
+
+pub data BadLayout { line_number: Int, message: Text }
+
+// A line of the layout, without its comment.
+type Statement { line_number: Int, words: List<Text> }
+
+fn Statement.error(self, message: Str) -> BadLayout {
+  BadLayout { line_number: @line_number, message }
+}
+
+const data_blocks = "012345678ABCDEFGHIJKLMNOPQRSTUVWXYZ"
+
+pub fn parse(text: Str) -> Layout {
+  var layout = Layout { kinds: Map() }
+  for block in data_blocks.bytes {
+    code = lines.opener_of(block)
+    layout.kinds[code] = Kind { code, fields: ["IND_MOV"] }
+  }
+
+  for statement in statements(text) {
+    kind = declared_kind(layout, statement)
+    layout.kinds[kind.code] = kind
+  }
+
+  if not layout.kinds.has(lines.header_code) {
+    fail BadLayout { line_number: 1, message: "the layout has to declare record 0000" }
+  }
+
+  layout
+}
+
+fn statements(text: Str) -> List<Statement> {
+  var found = List<Statement>()
+  for index, line in text.trim_prefix("\u{feff}").lines() {
+    words: List<Text> = line.cut('#').0.words().map(word => Text(word))
+    if not words.is_empty() { found.push(Statement { line_number: index + 1, words }) }
+  }
+
+  found
+}
+
+fn declared_kind(layout: Layout, statement: Statement) -> Kind {
+  words = statement.words[..]
+  (has_parent, fields) = match words {
+    ["record", _, "under", _, "has", ..] => (true, words[5..])
+    ["record", _, "has", ..] => (false, words[3..])
+    else => fail statement.error("expected `record CODE [under CODE] has FIELD...`")
+  }
+
+  code = read_code(statement, words[1])
+  block = code.block()
+  if block == '9' or code == lines.opener_of(block) or code == lines.closer_of(block) {
+    fail statement.error("{code} is built in, and can't be declared")
+  }
+
+  if layout.kinds.has(code) { fail statement.error("{code} is declared twice") }
+  check_field_names(statement, fields)
+  if code == lines.header_code {
+    if has_parent { fail statement.error("0000 can't be under another record") }
+    return Kind { code, fields }
+  }
+
+  parent_code = if has_parent { read_code(statement, words[3]) } else { lines.opener_of(block) }
+  parent = layout.kinds.get(parent_code)
+    else fail statement.error("{parent_code} has to be declared before what's under it")
+  if parent_code == lines.header_code { fail statement.error("nothing can be under 0000") }
+  if parent_code.block() != block {
+    fail statement.error("{code} and {parent_code} are in different blocks")
+  }
+
+  Kind { code, fields, ancestors: parent.path() }
+}
+
+fn read_code(statement: Statement, word: Str) -> Code {
+  Code.read(word) else fail statement.error("{word} isn't four digits or capital letters")
+}
+
+fn check_field_names(statement: Statement, names: [Text]) {
+  var seen = Set<Text>()
+  for name in names {
+    if not name.bytes.all(byte => byte.is_letter() or byte.is_digit() or byte == '_') {
+      fail statement.error("the field name {name} may only have letters, digits and _")
+    }
+
+    if not seen.add(name) { fail statement.error("two fields are named {name}") }
+  }
+}

@@ -1,0 +1,51 @@
+const header = "record 0000 has NAME\n"
+
+fn code(text: Str) -> Code { Code.read(text) else panic("that's a code") }
+
+// Returns why a layout is refused. The header comes first, so `text` starts at line 2.
+fn refusal(text: Str) -> Text {
+  _ = parse(header + text) catch e { return "{e.line_number}: {e.message}" }
+  "accepted"
+}
+
+test "records nest under their parents, or else under their block's opener" {
+  layout = parse(
+    header + """
+      record C100 has NUMBER TOTAL  # a receipt
+
+      # an item
+      record C170 under C100 has
+      """
+  )
+
+  expect layout.kinds[code("C100")].fields == ["NUMBER", "TOTAL"]
+  expect layout.kinds[code("C170")].ancestors == [code("C001"), code("C100")]
+  expect layout.kinds[code("0000")].depth() == 0
+}
+
+test "a layout may be saved by a Windows editor" {
+  expect parse("\u{feff}record 0000 has NAME\r\n").kinds[code("0000")].fields == ["NAME"]
+}
+
+test "a layout needs a header, which stands alone" {
+  expect parse("") fails BadLayout { message: "the layout has to declare record 0000", .. }
+  expect parse("record 0000 under 0001 has") fails BadLayout { line_number: 1, .. }
+  expect refusal("record 0100 under 0000 has") == "2: nothing can be under 0000"
+}
+
+test "mistakes in a record's line are refused" {
+  expect refusal("record C100 A") == "2: expected `record CODE [under CODE] has FIELD...`"
+  expect refusal("record c100 has") == "2: c100 isn't four digits or capital letters"
+  expect refusal("record C100 has\nrecord C100 has") == "3: C100 is declared twice"
+  expect refusal("record C100 has A A") == "2: two fields are named A"
+  expect refusal("record C100 has A,") == "2: the field name A, may only have letters, digits and _"
+  expect refusal("record C170 under C170 has")
+    == "2: C170 has to be declared before what's under it"
+  expect refusal("record C100 has\nrecord D170 under C100 has")
+    == "3: D170 and C100 are in different blocks"
+}
+
+test "the records that frame a register can't be declared" {
+  name = each("C001", "C990", "9900", "9100")
+  expect refusal("record {name} has") == "2: {name} is built in, and can't be declared"
+}

@@ -1,0 +1,100 @@
+// These tests run the real main on a simulated machine.
+import server/scenarios { CommandResult, check_all_or_nothing, read_file, read_file_bytes }
+import server/scenarios { run_command, write_file }
+
+const layout_text = """
+  record 0000 has NAME
+  record C010 has STORE
+  """
+
+const register = """
+  |0000|Chain|
+  |0001|1|
+  |0990|3|
+  |C001|0|
+  |C010|north|
+  |C990|3|
+  |9001|0|
+  |9900|0000|1|
+  |9900|0001|1|
+  |9900|0990|1|
+  |9900|C001|1|
+  |9900|C010|1|
+  |9900|C990|1|
+  |9900|9001|1|
+  |9900|9900|10|
+  |9900|9990|1|
+  |9900|9999|1|
+  |9990|13|
+  |9999|19|
+
+  """
+
+const command = "in -l layout"
+
+fn with_tool(scene: fn()) {
+  scenarios.run(main, autostart: false, files: [("layout", layout_text), ("in", register)], scene)
+}
+
+fn refused(exit_code: Int, message: Str) -> CommandResult {
+  CommandResult { exit_code, stderr: "store-extract: {message}\n" }
+}
+
+test "the extract is printed or saved" with scenarios {
+  with_tool(() => {
+    expect run_command(command) == CommandResult { stdout: register }
+    expect run_command("{command} -o out") == CommandResult {}
+    expect read_file("out") == register
+  })
+}
+
+test "Latin-1 and CR LF are kept, however long the first line is" with scenarios {
+  name = concat(["S", [u8(0xe3)], "o".repeat(each(1, 4086, 4087, 4088, 70_000))])
+  windows = register.replace("\n", "\r\n").bytes.replace("Chain", name)
+  with_tool(() => {
+    write_file("in", windows)
+    expect run_command("{command} -o out") == CommandResult {}
+    expect read_file_bytes("out") == windows
+  })
+}
+
+test "openers, closers and the census are rebuilt" with scenarios {
+  with_tool(() => {
+    stale = register.replace("|C001|0|", "|C001|1|").replace("|C990|3|", "|C990|7|")
+    write_file("in", stale.replace("|9900|C010|1|\n", ""))
+    expect run_command(command) == refused(1, "in:6: C990 counts 7 lines, but there are 3")
+    expect run_command("{command} --ignore-counts") == CommandResult { stdout: register }
+  })
+}
+
+test "a bad register leaves the output as it was" with scenarios {
+  with_tool(() => {
+    write_file("in", register.replace("|9999|19|\n", ""))
+    write_file("out", "earlier")
+    expect run_command("{command} -o out") == refused(1, "in:19: the register ends before its 9999")
+    expect read_file("out") == "earlier"
+  })
+}
+
+test "the output can't replace an input" with scenarios {
+  with_tool(() => {
+    expect run_command("{command} -o {each("in", "./in", "layout")}")
+      == refused(2, "--out names one of the input files")
+    expect read_file("in") == register and read_file("layout") == layout_text
+  })
+}
+
+test "files that can't be used are reported" with scenarios {
+  with_tool(() => {
+    expect run_command("{command} -o nowhere/out")
+      == refused(3, `couldn't write the extract: "nowhere/out": no such file or folder`)
+    write_file("layout", "record 0000 has\nrecord 0000 has")
+    expect run_command(command) == refused(2, "layout:2: 0000 is declared twice")
+    io.remove("layout")
+    expect run_command(command) == refused(2, `"layout": no such file or folder`)
+  })
+}
+
+test "whatever fails, the saved extract is whole or absent" with scenarios {
+  with_tool(() => check_all_or_nothing("{command} -o out"))
+}

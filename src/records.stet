@@ -1,0 +1,11 @@
+// The records that are on their way to the extract. A list of them is in the register's order. It
+// has the header and the blocks' openers, but no closers and no census.
+import ./lines { Code }
+
+pub data Record {
+  code: Code,
+  text: List<u8>,
+  line_number: Int,  // Where it is in the register.
+}
+
+pub fn Record.field(self, index: Size) -> [u8] { lines.field(@text, index) }

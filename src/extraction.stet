@@ -2,19 +2,34 @@
 import ./checker { Checker }
 import ./layout { Layout }
 import ./records { Record }
+import ./selection { Selection }
 
-pub type Extraction { layout: Layout, checker: Checker, records: List<Record> = [] }
-
-pub fn Extraction.new(take layout: Layout, ignores_counts: Bool) -> Extraction {
-  Extraction { layout, checker: Checker(ignores_counts) }
+pub type Extraction {
+  layout: Layout,
+  checker: Checker,
+  selection: Selection,
+  records: List<Record> = [],
 }
 
+pub fn Extraction.new(take layout: Layout, stores: [List<u8>], ignores_counts: Bool) -> Extraction {
+  Extraction { layout, checker: Checker(ignores_counts), selection: Selection(stores) }
+}
+
+// Other stores' records are dropped here, so memory grows with the extract and not the register.
 pub fn Extraction.add(edit self, line: [u8]) {
   code = @checker.check(@layout, line) else return
-  @records.push(Record { code, text: line, line_number: @checker.line_number })
+  line_number = @checker.line_number
+  store: Size? = match @selection.owner_of(@layout.kinds[code], line, line_number) {
+    :chain => none
+    :chosen_store(position) => position
+    :other_store => return
+  }
+
+  @records.push(Record { code, text: line, line_number, store })
 }
 
 pub fn Extraction.finish(take self) -> List<Record> {
   @checker.finish()
+  @selection.finish()
   take @records
 }

@@ -6,6 +6,7 @@ pub data Kind {
   fields: List<Text>,
   // The kinds that this one is under, from its block's opener down to its parent.
   ancestors: List<Code> = [],
+  store_field: Size? = none,
 }
 
 // The kinds are in the order of the layout's file. They include every block's opener.
@@ -17,3 +18,8 @@ pub fn Kind.depth(self) -> Size { @ancestors.size }
 pub fn Kind.path(self) -> List<Code> { @ancestors + [@code] }
 
 pub fn Kind.is_opener(self) -> Bool { @code == lines.opener_of(@code.block()) }
+
+// Whether records of this kind name a store, or are under one that does.
+pub fn Layout.is_per_store(self, kind: Kind) -> Bool {
+  kind.path().any(code => @kinds[code].store_field is not none)
+}

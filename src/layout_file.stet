@@ -21,13 +21,26 @@ pub fn parse(text: Str) -> Layout {
     layout.kinds[code] = Kind { code, fields: ["IND_MOV"] }
   }
 
+  // Rules wait until every record is declared, since they may name a later one.
+  var rules = List<(Code, Statement)>(), latest: Code? = none
   for statement in statements(text) {
-    kind = declared_kind(layout, statement)
-    layout.kinds[kind.code] = kind
+    if statement.words[0] == "record" {
+      kind = declared_kind(layout, statement)
+      latest = kind.code
+      layout.kinds[kind.code] = kind
+    } else {
+      code = latest else fail statement.error("a rule has to follow the record that it's about")
+      rules.push((code, statement))
+    }
   }
 
   if not layout.kinds.has(lines.header_code) {
     fail BadLayout { line_number: 1, message: "the layout has to declare record 0000" }
+  }
+
+  for (code, rule) in rules { apply_rule(edit layout, code, rule) }
+  for (code, rule) in rules {
+    if conflict(layout, layout.kinds[code], rule) is some(message) { fail rule.error(message) }
   }
 
   layout
@@ -73,6 +86,35 @@ fn declared_kind(layout: Layout, statement: Statement) -> Kind {
   }
 
   Kind { code, fields, ancestors: parent.path() }
+}
+
+fn apply_rule(edit layout: Layout, code: Code, rule: Statement) {
+  edit kind = layout.kinds[code]
+  match rule.words[..] {
+    ["store", field] => set_once(edit kind.store_field, find_field(rule, kind, field), rule)
+    else => fail rule.error("expected `store FIELD`")
+  }
+}
+
+fn set_once<T>(edit setting: T?, take value: T, rule: Statement) {
+  if setting is not none {
+    fail rule.error("a record can only have one `{rule.words[0]}` rule")
+  }
+
+  setting = value
+}
+
+// Says why a rule makes no sense beside the layout's other rules.
+fn conflict(layout: Layout, kind: Kind, rule: Statement) -> Text? {
+  if kind.code == lines.header_code { return "0000 can't have a `{rule.words[0]}` rule" }
+  parent = layout.kinds[kind.ancestors[kind.depth() - 1]]
+  if layout.is_per_store(parent) { return "{kind.code} is already under a store's record" }
+  none
+}
+
+fn find_field(rule: Statement, kind: Kind, name: Str) -> Size {
+  kind.fields.find_where(field => field == name)
+    else fail rule.error("{kind.code} has no field {name}")
 }
 
 fn read_code(statement: Statement, word: Str) -> Code {

@@ -49,3 +49,14 @@ test "the records that frame a register can't be declared" {
   name = each("C001", "C990", "9900", "9100")
   expect refusal("record {name} has") == "2: {name} is built in, and can't be declared"
 }
+
+test "mistakes in a `store` rule are refused" {
+  expect parse("store A") fails BadLayout { line_number: 1, .. }
+  expect refusal("store NAME") == "2: 0000 can't have a `store` rule"
+  expect refusal("record C010 has A\nstore B") == "3: C010 has no field B"
+  expect refusal("record C010 has A\nshop A").starts_with("3: expected `store FIELD`")
+  expect refusal("record C010 has A B\nstore A\nstore B")
+    == "4: a record can only have one `store` rule"
+  expect refusal("record C010 has A\nstore A\nrecord C100 under C010 has A\nstore A")
+    == "5: C100 is already under a store's record"
+}

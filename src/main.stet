@@ -5,19 +5,27 @@ import system
 import ./checker { BadRegister }
 import ./extraction { Extraction }
 import ./layout_file { BadLayout }
+import ./lines
 import ./records { Record }
+import ./selection { UnknownStore }
 import ./writer
 
 // Extracts chosen stores from a pipe-delimited sales register, as a complete smaller register.
 data Options {
   register: cli.File,
   layout: cli.File,     // the file that describes the register's records
+  stores: Stores,       // a store to extract
   out: cli.File?,       // write the extract here, and not to standard output
   ignore_counts: Bool,  // accept a register whose own line counts are wrong
 }
 
+type Stores = List<Text> where it.size > 0, "has to be given at least once"
+
 Options is cli.Cli {
-  register as "REGISTER", layout as "-l --layout FILE", out as "-o --out FILE"
+  register as "REGISTER",
+  layout as "-l --layout FILE",
+  stores as "-s --store ID",
+  out as "-o --out FILE"
 }
 
 type Extract { records: List<Record>, line_ending: Text }
@@ -30,7 +38,8 @@ fn read_extract(options: Options) -> Extract {
   }
 
   layout = layout_file.parse(io.read_text(options.layout.path()))
-  var extraction = Extraction(layout, options.ignore_counts)
+  stores = options.stores.map(store => system.raw_name_bytes(store))
+  var extraction = Extraction(layout, stores, options.ignore_counts)
   var input = io.reader(options.register.path())
   line_ending = peek_line_ending(edit input)
   input.each_line(line => extraction.add(line))
@@ -65,6 +74,7 @@ fn main() -> u8 {
   extract = read_extract(options) catch e {
     return match e {
       BadRegister(bad) => report(1, "{options.register}:{bad.line_number}: {bad.message}")
+      UnknownStore(store) => report(1, "{options.register} has no store {lines.quoted(store.name)}")
       BadLayout(bad) => report(2, "{options.layout}:{bad.line_number}: {bad.message}")
       OutputIsInput(_) => report(2, "--out names one of the input files")
       io.Error(reason) => report(2, "{reason}")

@@ -5,6 +5,7 @@ import server/scenarios { run_command, write_file }
 const layout_text = """
   record 0000 has NAME
   record C010 has STORE
+    store STORE
   """
 
 const register = """
@@ -30,7 +31,7 @@ const register = """
 
   """
 
-const command = "in -l layout"
+const command = "in -l layout -s north"
 
 fn with_tool(scene: fn()) {
   scenarios.run(main, autostart: false, files: [("layout", layout_text), ("in", register)], scene)
@@ -45,6 +46,14 @@ test "the extract is printed or saved" with scenarios {
     expect run_command(command) == CommandResult { stdout: register }
     expect run_command("{command} -o out") == CommandResult {}
     expect read_file("out") == register
+  })
+}
+
+test "the stores have to be named, and to exist" with scenarios {
+  with_tool(() => {
+    expect run_command("{command} --store south") == refused(1, `in has no store "south"`)
+    unnamed = run_command("in -l layout")
+    expect unnamed.exit_code == 2 and unnamed.stderr.contains("--store")
   })
 }
 

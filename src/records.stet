@@ -6,6 +6,7 @@ pub data Record {
   code: Code,
   text: List<u8>,
   line_number: Int,  // Where it is in the register.
+  store: Size?,      // Its position among the chosen stores, or none if it's the whole chain's.
 }
 
 pub fn Record.field(self, index: Size) -> [u8] { lines.field(@text, index) }

@@ -1,0 +1,35 @@
+import ./checker { BadRegister }
+import ./helpers { extracted }
+
+const sections = """
+  record 0100 has ACCOUNTANT
+  record C010 has STORE
+    store STORE
+  record C100 under C010 has NUMBER
+  record C170 under C100 has PRODUCT
+  record C900 has NOTE
+  """
+
+const register = "0100|Ana C010|1 C100|a C170|x C010|11 C100|b C170|y C900|n C010|2 C010|1 C100|c"
+
+test "a store's records are kept with all that's under them, and so are the chain's" {
+  expect extracted(sections, register, "1") == "0100|Ana C010|1 C100|a C170|x C900|n C010|1 C100|c"
+  expect extracted(sections, register, "2 11 2") == "0100|Ana C010|11 C100|b C170|y C900|n C010|2"
+}
+
+test "each receipt may name its own store" {
+  layout = "record C100 has NUMBER SHOP\nstore SHOP\nrecord C170 under C100 has PRODUCT"
+  expect extracted(layout, "C100|a|1 C170|x C100|b|2 C170|y C100|c|1", "1")
+    == "C100|a|1 C170|x C100|c|1"
+}
+
+test "every chosen store has to be in the register" {
+  expect extracted(sections, register, "1 01") == `no store "01"`
+}
+
+test "a record that names no store is refused, since it may be a chosen store's" {
+  expect extracted(sections, "C010|1 C010| C100|a", "1") fails BadRegister {
+    message: "C010 has no store in STORE",
+    ..,
+  }
+}

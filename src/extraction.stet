@@ -1,5 +1,6 @@
 // Turns a register's lines into the extract's records.
 import ./checker { Checker }
+import ./definitions
 import ./layout { Layout }
 import ./records { Record }
 import ./selection { Selection }
@@ -31,5 +32,5 @@ pub fn Extraction.add(edit self, line: [u8]) {
 pub fn Extraction.finish(take self) -> List<Record> {
   @checker.finish()
   @selection.finish()
-  take @records
+  definitions.keep_needed(@layout, take @records)
 }

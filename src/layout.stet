@@ -7,7 +7,12 @@ pub data Kind {
   // The kinds that this one is under, from its block's opener down to its parent.
   ancestors: List<Code> = [],
   store_field: Size? = none,
+  key_field: Size? = none,  // Only a definition has a key.
+  references: List<Reference> = [],
 }
+
+// A field that holds the key of a definition.
+pub data Reference { field: Size, target: Code }
 
 // The kinds are in the order of the layout's file. They include every block's opener.
 pub data Layout { kinds: Map<Code, Kind> }
@@ -21,5 +26,10 @@ pub fn Kind.is_opener(self) -> Bool { @code == lines.opener_of(@code.block()) }
 
 // Whether records of this kind name a store, or are under one that does.
 pub fn Layout.is_per_store(self, kind: Kind) -> Bool {
-  kind.path().any(code => @kinds[code].store_field is not none)
+  kind.store_field is not none or kind.ancestors.any(code => @kinds[code].store_field is not none)
+}
+
+// Whether records of this kind are definitions, or are under one.
+pub fn Layout.is_in_definition(self, kind: Kind) -> Bool {
+  kind.key_field is not none or kind.ancestors.any(code => @kinds[code].key_field is not none)
 }

@@ -1,6 +1,6 @@
 // Reads a layout, and refuses one that the rest of the program couldn't follow. README.md describes
 // the format.
-import ./layout { Kind, Layout }
+import ./layout { Kind, Layout, Reference }
 import ./lines { Code }
 
 pub data BadLayout { line_number: Int, message: Text }
@@ -39,9 +39,7 @@ pub fn parse(text: Str) -> Layout {
   }
 
   for (code, rule) in rules { apply_rule(edit layout, code, rule) }
-  for (code, rule) in rules {
-    if conflict(layout, layout.kinds[code], rule) is some(message) { fail rule.error(message) }
-  }
+  for (code, rule) in rules { check_rule(layout, layout.kinds[code], rule) }
 
   layout
 }
@@ -92,7 +90,12 @@ fn apply_rule(edit layout: Layout, code: Code, rule: Statement) {
   edit kind = layout.kinds[code]
   match rule.words[..] {
     ["store", field] => set_once(edit kind.store_field, find_field(rule, kind, field), rule)
-    else => fail rule.error("expected `store FIELD`")
+    ["defines", field] => set_once(edit kind.key_field, find_field(rule, kind, field), rule)
+    ["refers", field, "to", target] => kind.references.push(Reference {
+      field: find_field(rule, kind, field),
+      target: read_code(rule, target),
+    })
+    else => fail rule.error("expected `store FIELD`, `defines FIELD` or `refers FIELD to CODE`")
   }
 }
 
@@ -104,12 +107,38 @@ fn set_once<T>(edit setting: T?, take value: T, rule: Statement) {
   setting = value
 }
 
-// Says why a rule makes no sense beside the layout's other rules.
-fn conflict(layout: Layout, kind: Kind, rule: Statement) -> Text? {
-  if kind.code == lines.header_code { return "0000 can't have a `{rule.words[0]}` rule" }
-  parent = layout.kinds[kind.ancestors[kind.depth() - 1]]
-  if layout.is_per_store(parent) { return "{kind.code} is already under a store's record" }
-  none
+// Refuses a rule that makes no sense beside the layout's other rules.
+fn check_rule(layout: Layout, kind: Kind, rule: Statement) {
+  if rule.words[..] is ["refers", _, "to", word] {
+    check_reference(layout, kind, read_code(rule, word), rule)
+    return
+  }
+
+  parent_code = kind.ancestors.last() else fail rule.error("0000 can only have `refers` rules")
+  parent = layout.kinds[parent_code]
+  if layout.is_in_definition(parent) {
+    fail rule.error("{kind.code} is under a definition, so it can only have `refers` rules")
+  }
+
+  if kind.key_field is not none and rule.words[0] != "defines" {
+    fail rule.error("{kind.code} is a definition, so it can't have a `{rule.words[0]}` rule")
+  }
+
+  if rule.words[0] == "store" and layout.is_per_store(parent) {
+    fail rule.error("{kind.code} is already under a store's record")
+  }
+}
+
+fn check_reference(layout: Layout, kind: Kind, target_code: Code, rule: Statement) {
+  target = find_kind(layout, target_code, rule)
+  if target.key_field is none { fail rule.error("{target.code} has no `defines` rule") }
+  if layout.is_per_store(target) and not layout.is_per_store(kind) {
+    fail rule.error("each store has its own {target.code}, but {kind.code} belongs to no store")
+  }
+}
+
+fn find_kind(layout: Layout, code: Code, rule: Statement) -> read Kind {
+  layout.kinds.get(code) else fail rule.error("{code} isn't declared")
 }
 
 fn find_field(rule: Statement, kind: Kind, name: Str) -> Size {

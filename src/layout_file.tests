@@ -52,11 +52,32 @@ test "the records that frame a register can't be declared" {
 
 test "mistakes in a `store` rule are refused" {
   expect parse("store A") fails BadLayout { line_number: 1, .. }
-  expect refusal("store NAME") == "2: 0000 can't have a `store` rule"
+  expect refusal("store NAME") == "2: 0000 can only have `refers` rules"
   expect refusal("record C010 has A\nstore B") == "3: C010 has no field B"
   expect refusal("record C010 has A\nshop A").starts_with("3: expected `store FIELD`")
   expect refusal("record C010 has A B\nstore A\nstore B")
     == "4: a record can only have one `store` rule"
   expect refusal("record C010 has A\nstore A\nrecord C100 under C010 has A\nstore A")
     == "5: C100 is already under a store's record"
+}
+
+test "mistakes in definitions and references are refused" {
+  product = "record 0200 has A\ndefines A\n"
+  expect refusal("refers NAME to 0200\n{product}") == "accepted"
+  expect refusal("refers NAME to 0200") == "2: 0200 isn't declared"
+  expect refusal("refers NAME to 0200\nrecord 0200 has A") == "2: 0200 has no `defines` rule"
+  expect refusal("{product}store A") == "4: 0200 is a definition, so it can't have a `store` rule"
+  expect refusal("{product}record 0210 under 0200 has A\n{each("defines", "store")} A")
+    == "5: 0210 is under a definition, so it can only have `refers` rules"
+}
+
+test "a record of the whole chain can't refer to a store's own definition" {
+  expect refusal("""
+    refers NAME to 0200
+    record 0140 has A
+    store A
+    record 0200 under 0140 has A
+    defines A
+    """)
+    == "2: each store has its own 0200, but 0000 belongs to no store"
 }

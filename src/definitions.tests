@@ -1,0 +1,70 @@
+import ./helpers { extracted }
+
+const shared_catalog = """
+  record 0150 has CODE
+    defines CODE
+  record 0190 has CODE
+    defines CODE
+  record 0200 has CODE UNIT
+    defines CODE
+    refers UNIT to 0190
+  record 0210 under 0200 has INGREDIENT
+    refers INGREDIENT to 0200
+  record C100 has STORE SUPPLIER
+    store STORE
+    refers SUPPLIER to 0150
+  record C170 under C100 has PRODUCT
+    refers PRODUCT to 0200
+  """
+
+fn store_1(records: Str) -> Text { extracted(shared_catalog, records, "1") }
+
+test "definitions are kept if they're needed directly, or by what's in or under a needed one" {
+  units = "0190|KG 0190|UN 0190|L"
+  products = "0200|flour|KG 0200|bread|UN 0210|flour 0200|soup|L 0210|bread"
+  expect store_1("0150|a 0150|b {units} {products} C100|1|b C170|bread C100|2|a C170|soup")
+    == "0150|b 0190|KG 0190|UN 0200|flour|KG 0200|bread|UN 0210|flour C100|1|b C170|bread"
+}
+
+test "definitions that need each other are kept or dropped together" {
+  cycle = "0200|a| 0210|b 0200|b| 0210|a 0210|b"
+  expect store_1("{cycle} C100|1| C170|b") == "{cycle} C100|1| C170|b"
+  expect store_1("{cycle} C100|1|") == "C100|1|"
+}
+
+test "the same key in another kind of definition isn't needed" {
+  expect store_1("0150|7 0190|7 0200|7| C100|1|7") == "0150|7 C100|1|7"
+}
+
+test "a definition that's needed has to be there, once" {
+  expect store_1("C100|1| C170|x") == `|C170|x|: C170 needs the 0200 "x", which isn't defined`
+  expect store_1("0200|x|KG C100|1| C170|x")
+    == `|0200|x|KG|: 0200 needs the 0190 "KG", which isn't defined`
+  expect store_1("0150|a 0150|a C100|1|a")
+    == `|C100|1|a|: C100 needs the 0150 "a", which is defined on both line 3 and line 4`
+}
+
+test "mistakes in definitions that the extract doesn't need don't matter" {
+  expect store_1("0150|a 0150|a 0150| 0200|x|KG C100|1| C100|2|gone") == "C100|1|"
+}
+
+const own_catalogs = """
+  record 0140 has STORE
+    store STORE
+  record 0200 under 0140 has CODE ACCOUNT
+    defines CODE
+    refers ACCOUNT to 0500
+  record 0500 has CODE
+    defines CODE
+  record C100 has STORE PRODUCT
+    store STORE
+    refers PRODUCT to 0200
+  """
+
+test "a store's own definitions serve only that store" {
+  catalogs = "0140|1 0200|x|a 0140|2 0200|x|b 0200|y| 0500|a 0500|b"
+  expect extracted(own_catalogs, "{catalogs} C100|2|x", "1 2")
+    == "0140|1 0140|2 0200|x|b 0500|b C100|2|x"
+  expect extracted(own_catalogs, "{catalogs} C100|1|y", "1 2")
+    == `|C100|1|y|: C100 needs the 0200 "y", which isn't defined for this store`
+}

@@ -1,6 +1,5 @@
 // Keeps the definitions that the extract's records need, and drops the others.
 import graph
-import ./checker { BadRegister }
 import ./layout { Layout, Reference }
 import ./lines { Code }
 import ./records { Record }
@@ -100,9 +99,8 @@ fn Catalog.check_references(self, layout: Layout, record: Record) {
       [first, second, ..] => "is defined on both line {first} and line {second}"
     }
 
-    fail BadRegister {
-      line_number: record.line_number,
-      message: "{record.code} needs the {name.code} {lines.quoted(name.key)}, which {problem}",
-    }
+    fail record.error(
+      "{record.code} needs the {name.code} {lines.quoted(name.key)}, which {problem}"
+    )
   }
 }

@@ -4,6 +4,7 @@ import ./definitions
 import ./layout { Layout }
 import ./records { Record }
 import ./selection { Selection }
+import ./summaries
 
 pub type Extraction {
   layout: Layout,
@@ -20,7 +21,10 @@ pub fn Extraction.new(take layout: Layout, stores: [List<u8>], ignores_counts: B
 pub fn Extraction.add(edit self, line: [u8]) {
   code = @checker.check(@layout, line) else return
   line_number = @checker.line_number
-  store: Size? = match @selection.owner_of(@layout.kinds[code], line, line_number) {
+  kind = @layout.kinds[code]
+  if kind.summary is not none { return }  // It's rebuilt at the end.
+
+  store: Size? = match @selection.owner_of(kind, line, line_number) {
     :chain => none
     :chosen_store(position) => position
     :other_store => return
@@ -32,5 +36,7 @@ pub fn Extraction.add(edit self, line: [u8]) {
 pub fn Extraction.finish(take self) -> List<Record> {
   @checker.finish()
   @selection.finish()
-  definitions.keep_needed(@layout, take @records)
+
+  // Summaries come first, since they may need definitions too.
+  definitions.keep_needed(@layout, summaries.add_all(@layout, take @records))
 }

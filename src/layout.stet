@@ -9,10 +9,23 @@ pub data Kind {
   store_field: Size? = none,
   key_field: Size? = none,  // Only a definition has a key.
   references: List<Reference> = [],
+  summary: Summary? = none,
 }
 
 // A field that holds the key of a definition.
 pub data Reference { field: Size, target: Code }
+
+// How to rebuild a kind's records from those of `source`. There's a column for each field.
+pub data Summary { source: Code, columns: List<Column> }
+
+pub type Column =
+  | group_by_text(FieldAt)
+  | group_by_number(FieldAt)
+  | sum(Size)  // One of the source's own fields.
+  | constant(Text)
+
+// A field of the source, or of the record that it's under at this depth.
+pub data FieldAt { depth: Size, field: Size }
 
 // The kinds are in the order of the layout's file. They include every block's opener.
 pub data Layout { kinds: Map<Code, Kind> }
@@ -32,4 +45,14 @@ pub fn Layout.is_per_store(self, kind: Kind) -> Bool {
 // Whether records of this kind are definitions, or are under one.
 pub fn Layout.is_in_definition(self, kind: Kind) -> Bool {
   kind.key_field is not none or kind.ancestors.any(code => @kinds[code].key_field is not none)
+}
+
+// Whether a record of `kind` ends the place where records of `earlier` may go under their parent.
+pub fn Layout.comes_after(self, kind: Kind, earlier: Kind) -> Bool {
+  if kind.depth() != earlier.depth() { return kind.depth() < earlier.depth() }
+  @position(kind) > @position(earlier)
+}
+
+fn Layout.position(self, kind: Kind) -> Size {
+  @kinds.position(kind.code) else panic("the kind is one of this layout's")
 }

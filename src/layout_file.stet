@@ -1,6 +1,6 @@
 // Reads a layout, and refuses one that the rest of the program couldn't follow. README.md describes
 // the format.
-import ./layout { Kind, Layout, Reference }
+import ./layout { Column, FieldAt, Kind, Layout, Reference, Summary }
 import ./lines { Code }
 
 pub data BadLayout { line_number: Int, message: Text }
@@ -13,6 +13,13 @@ fn Statement.error(self, message: Str) -> BadLayout {
 }
 
 const data_blocks = "012345678ABCDEFGHIJKLMNOPQRSTUVWXYZ"
+
+const rule_forms: List<Text> = [
+  "`store FIELD`",
+  "`defines FIELD`",
+  "`refers FIELD to CODE`",
+  "`summarizes CODE as COLUMN...`",
+]
 
 pub fn parse(text: Str) -> Layout {
   var layout = Layout { kinds: Map() }
@@ -87,6 +94,12 @@ fn declared_kind(layout: Layout, statement: Statement) -> Kind {
 }
 
 fn apply_rule(edit layout: Layout, code: Code, rule: Statement) {
+  if rule.words[..] is ["summarizes", source, "as", ..] {
+    summary = read_summary(layout, find_kind(layout, read_code(rule, source), rule), rule)
+    set_once(edit layout.kinds[code].summary, summary, rule)
+    return
+  }
+
   edit kind = layout.kinds[code]
   match rule.words[..] {
     ["store", field] => set_once(edit kind.store_field, find_field(rule, kind, field), rule)
@@ -95,8 +108,40 @@ fn apply_rule(edit layout: Layout, code: Code, rule: Statement) {
       field: find_field(rule, kind, field),
       target: read_code(rule, target),
     })
-    else => fail rule.error("expected `store FIELD`, `defines FIELD` or `refers FIELD to CODE`")
+    else => fail rule.error("expected {rule_forms.join(", or ")}")
   }
+}
+
+fn read_summary(layout: Layout, source: Kind, rule: Statement) -> Summary {
+  columns = rule.words[3..].map(word => read_column(layout, source, word, rule))
+  Summary { source: source.code, columns }
+}
+
+fn read_column(layout: Layout, source: Kind, word: Str, rule: Statement) -> Column {
+  if between(word, "\"", "\"") is some(text) {
+    if text.has('|') { fail rule.error("a field can't hold a |") }
+    return :constant(text)
+  }
+
+  if between(word, "sum(", ")") is some(name) { return :sum(find_field(rule, source, name)) }
+  if between(word, "number(", ")") is some(name) {
+    return :group_by_number(find_field_at(layout, source, name, rule))
+  }
+
+  :group_by_text(find_field_at(layout, source, word, rule))
+}
+
+fn between(word: Str, start: Str, end: Str) -> Str? {
+  (try word.strip_prefix(start)).strip_suffix(end)
+}
+
+// Reads FIELD or CODE.FIELD.
+fn find_field_at(layout: Layout, source: Kind, word: Str, rule: Statement) -> FieldAt {
+  (prefix, some(name)) = word.cut('.')
+    else return FieldAt { depth: source.depth(), field: find_field(rule, source, word) }
+  code = read_code(rule, prefix)
+  depth = source.path().find(code) else fail rule.error("{source.code} isn't under {code}")
+  FieldAt { depth, field: find_field(rule, layout.kinds[code], name) }
 }
 
 fn set_once<T>(edit setting: T?, take value: T, rule: Statement) {
@@ -126,6 +171,35 @@ fn check_rule(layout: Layout, kind: Kind, rule: Statement) {
 
   if rule.words[0] == "store" and layout.is_per_store(parent) {
     fail rule.error("{kind.code} is already under a store's record")
+  }
+
+  if kind.summary is some(summary) { check_summary(layout, kind, summary, rule) }
+}
+
+fn check_summary(layout: Layout, kind: Kind, summary: Summary, rule: Statement) {
+  if kind.store_field is not none {
+    fail rule.error("{kind.code} is a summary, so its other rules can only be `refers`")
+  }
+
+  if summary.columns.size != kind.fields.size {
+    fail rule.error("{kind.code} needs one column for each of its fields")
+  }
+
+  if layout.kinds.any((_, other) => other.ancestors.has(kind.code)) {
+    fail rule.error("{kind.code} is a summary, so nothing can be under it")
+  }
+
+  source = layout.kinds[summary.source]
+  if source.depth() == 0 or source.summary is not none or layout.is_in_definition(source) {
+    fail rule.error("a summary can't be made from a header, a definition or another summary")
+  }
+
+  if source.code.block() == kind.code.block() and not source.ancestors.starts_with(kind.ancestors) {
+    fail rule.error("{kind.code} has to be under a record that {source.code} is under too")
+  }
+
+  if layout.is_per_store(kind) and not layout.is_per_store(source) {
+    fail rule.error("each store has its own {kind.code}, but {source.code} belongs to no store")
   }
 }
 

@@ -81,3 +81,56 @@ test "a record of the whole chain can't refer to a store's own definition" {
     """)
     == "2: each store has its own 0200, but 0000 belongs to no store"
 }
+
+const receipts = """
+  record C100 has KIND
+  record C170 under C100 has RATE TAX
+  record C190 under C100 has A
+
+  """
+
+test "a summary has a column for each field" {
+  layout = parse(
+    header + receipts + """
+      record E110 has A B C D E
+        summarizes C170 as C100.KIND number(RATE) sum(TAX) "" "0,00"
+      """
+  )
+
+  expect layout.kinds[code("E110")].summary == Summary {
+    source: code("C170"),
+    columns: [
+      :group_by_text(FieldAt { depth: 1, field: 0 }),
+      :group_by_number(FieldAt { depth: 2, field: 0 }),
+      :sum(1),
+      :constant(""),
+      :constant("0,00"),
+    ],
+  }
+}
+
+fn summary_refusal(rest: Str) -> Text { refusal("{receipts}summarizes {rest}") }
+
+test "mistakes in a summary's columns are refused" {
+  expect summary_refusal("C170 as RATE TAX") == "5: C190 needs one column for each of its fields"
+  expect summary_refusal("C170 as C190.A") == "5: C170 isn't under C190"
+  expect summary_refusal(`C170 as "|"`) == "5: a field can't hold a |"
+
+  // This would count a receipt's field once for each of its items.
+  expect summary_refusal("C170 as sum(C100.KIND)") == "5: C170 has no field C100.KIND"
+}
+
+test "a summary that couldn't be rebuilt is refused" {
+  expect summary_refusal(
+    each("C190 as A", "0000 as NAME", "0200 as A\nrecord 0200 has A\ndefines A")
+  ) == "5: a summary can't be made from a header, a definition or another summary"
+  expect summary_refusal("C100 as KIND")
+    == "5: C190 has to be under a record that C100 is under too"
+  expect summary_refusal("C170 as RATE\nstore A")
+    == "5: C190 is a summary, so its other rules can only be `refers`"
+  expect summary_refusal("C170 as RATE\nrecord C191 under C190 has")
+    == "5: C190 is a summary, so nothing can be under it"
+  expect refusal(
+    "{receipts}record E010 has A\nstore A\nrecord E110 under E010 has\nsummarizes C170 as"
+  ) == "8: each store has its own E110, but C170 belongs to no store"
+}

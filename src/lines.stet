@@ -31,6 +31,9 @@ pub fn code_of(line: [u8]) -> Code? {
   Code.read(line[1..5])
 }
 
+// Begins a line. Each field is then added with a pipe after it.
+pub fn start(code: Code) -> List<u8> { concat(["|", code.value, "|"]) }
+
 // The code doesn't count as a field.
 pub fn field_count(line: [u8]) -> Int { line.count(byte => byte == '|') - 2 }
 

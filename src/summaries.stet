@@ -1,0 +1,151 @@
+// Works out the summaries afresh from the extract's own records.
+import ./amounts { Amount }
+import ./layout { Kind, Layout, Summary }
+import ./lines
+import ./records { Record }
+
+// The records that are added up together: those under the record at this position, or else, for a
+// summary in another block, those of a store or of the whole extract.
+type Scope = under(Size) | store(Size) | extract
+
+// Each key is a summary's line with its sums left empty.
+type Groups = Map<List<u8>, Group>
+type Group { first_line: Int, sums: List<Amount> }
+
+// `records` mustn't have any of the register's own summaries.
+pub fn add_all(layout: Layout, take records: List<Record>) -> List<Record> {
+  for _, kind in layout.kinds {
+    if kind.summary is some(summary) {
+      totals = add_up(layout, kind, summary, records)
+      records = with_rows(layout, kind, summary, totals, records)
+    }
+  }
+
+  records
+}
+
+fn add_up(layout: Layout, kind: Kind, summary: Summary, records: [Record]) -> Map<Scope, Groups> {
+  var totals = Map<Scope, Groups>()
+  var path = List<Size>()  // The positions of the latest record and those that it's under.
+  for at, record in records {
+    path.truncate(layout.kinds[record.code].depth())
+    path.push(at)
+    if record.code != summary.source { continue }
+
+    scope = shared_scope(layout, kind, summary, record) else :under(path[kind.depth() - 1])
+    key = group_key(kind, summary, records, path)
+    addends = summary.columns.filter_map(column => {
+      if column is :sum(field) { amount_in(record, field) } else { none }
+    })
+
+    edit group = totals.get_or_insert(scope, Map())
+      .get_or_insert_by(key, () => empty_group(summary, record.line_number))
+    group.sums =
+      amounts.added(group.sums, addends) else fail record.error("a sum in {kind.code} is too large")
+  }
+
+  totals
+}
+
+// Returns the scope that a source or a summary's parent falls in, if they're in different blocks.
+fn shared_scope(layout: Layout, kind: Kind, summary: Summary, record: Record) -> Scope? {
+  if summary.source.block() == kind.code.block() { return none }
+  if not layout.is_per_store(kind) { return :extract }
+  :store(record.store else panic("a store's summary is made from stores' records"))
+}
+
+fn group_key(kind: Kind, summary: Summary, records: [Record], path: [Size]) -> List<u8> {
+  var key = lines.start(kind.code)
+  for column in summary.columns {
+    match column {
+      :group_by_text(place) => key.extend(records[path[place.depth]].field(place.field))
+      :group_by_number(place) => {
+        record = records[path[place.depth]]
+        if not record.field(place.field).is_empty() {
+          key.extend(amounts.format(amount_in(record, place.field)))
+        }
+      }
+      :constant(text) => key.extend(text)
+      :sum(_) => {}
+    }
+
+    key.push('|')
+  }
+
+  key
+}
+
+fn amount_in(record: Record, field: Size) -> Amount {
+  text = record.field(field)
+  amounts.parse(text)
+    else fail record.error("{lines.quoted(text)} isn't an amount like 1234,56, or is out of range")
+}
+
+fn empty_group(summary: Summary, first_line: Int) -> Group {
+  Group {
+    first_line,
+    sums: List.filled(summary.columns.count(column => column is :sum(_)), Amount(0)),
+  }
+}
+
+// Puts each scope's rows under its parent, ahead of any kinds that the layout declares later.
+fn with_rows(
+  layout: Layout,
+  kind: Kind,
+  summary: Summary,
+  take totals: Map<Scope, Groups>,
+  take records: List<Record>,
+) -> List<Record> {
+  var merged = List<Record>(), waiting = List<Record>(), summarized = Set<Scope>()
+  for at, record in take records {
+    if not waiting.is_empty() and layout.comes_after(layout.kinds[record.code], kind) {
+      merged.append(replace(edit waiting, []))
+    }
+
+    if kind.ancestors.last() == record.code {
+      shared = shared_scope(layout, kind, summary, record)
+      if shared is some(scope) and not summarized.add(scope) {
+        fail record.error(
+          "a second {record.code} would count the same {summary.source} records again"
+        )
+      }
+
+      waiting = rows(kind, summary, totals.swap_remove(shared else :under(at)) else Map(), record)
+    }
+
+    merged.push(record)
+  }
+
+  merged.append(waiting)
+  merged
+}
+
+fn rows(kind: Kind, summary: Summary, take groups: Groups, parent: Record) -> List<Record> {
+  // A plain total has its one row even if there's nothing to add up.
+  if groups.is_empty() and summary.columns.all(column => column is :sum(_) | :constant(_)) {
+    groups[group_key(kind, summary, [], [])] = empty_group(summary, parent.line_number)
+  }
+
+  groups.map((key, group) => Record {
+    code: kind.code,
+    text: with_sums(kind, summary, key, group.sums),
+    line_number: group.first_line,
+    store: parent.store,
+  })
+}
+
+fn with_sums(kind: Kind, summary: Summary, key: [u8], sums: [Amount]) -> List<u8> {
+  var text = lines.start(kind.code), next_sum = 0
+  for field, column in summary.columns {
+    if column is :sum(_) {
+      text.extend(amounts.format(sums[next_sum]))
+      next_sum += 1
+    } else {
+      text.extend(lines.field(key, field))
+    }
+
+    text.push('|')
+  }
+
+  text
+}

@@ -1,0 +1,75 @@
+import ./helpers { extracted }
+
+const sales = """
+  record C010 has STORE
+    store STORE
+  record C100 under C010 has KIND
+  record C170 under C100 has RATE TAX
+
+  """
+
+const per_receipt = sales + """
+  record C190 under C100 has RATE TAX
+    summarizes C170 as number(RATE) sum(TAX)
+  record C195 under C100 has NOTE
+  """
+
+test "old summaries give way to one row for each group, in the layout's place" {
+  first = "C010|1 C100|a C170|18|0,10 C170|7|1 C170|18,0|0,20 C170|| C170|0|-2"
+  expect extracted(per_receipt, "{first} C190|9|9 C195|n C100|b C100|c C170|7|5", "1")
+    == "{first} C190|18,00|0,30 C190|7,00|1,00 C190||0,00 C190|0,00|-2,00 C195|n"
+      + " C100|b C100|c C170|7|5 C190|7,00|5,00"
+}
+
+test "a summary that's declared before its source goes before it" {
+  layout = """
+    record C100 has STORE
+      store STORE
+    record C110 under C100 has NOTE TAX
+      summarizes C170 as "all" sum(TAX)
+    record C170 under C100 has TAX
+    """
+
+  expect extracted(layout, "C100|1 C170|1 C170|2 C100|1", "1")
+    == "C100|1 C110|all|3,00 C170|1 C170|2 C100|1 C110|all|0,00"
+}
+
+const in_another_block = sales + """
+  record E010 has STORE
+    store STORE
+  record E110 under E010 has KIND TAX
+    summarizes C170 as C100.KIND sum(TAX)
+  record E900 has TAX
+    summarizes C170 as sum(TAX)
+  """
+
+test "a summary in another block covers its store, or else all the chosen ones" {
+  kept = "C010|1 C100|in C170||1 C010|2 C100|in C170||2 C010|1 C100|out C170||4 C100|in C170||8"
+  expect extracted(in_another_block, "{kept} C010|3 C100|in C170||16 E010|2 E010|3 E010|1", "1 2")
+    == "{kept} E010|2 E110|in|2,00 E010|1 E110|in|9,00 E110|out|4,00 E900|15,00"
+}
+
+test "a store's sales can't be reported twice" {
+  expect extracted(in_another_block, "C010|1 C100|a C170||1 E010|1 E010|1", "1")
+    == "|E010|1|: a second E010 would count the same C170 records again"
+}
+
+test "only rebuilt summaries need definitions" {
+  layout = sales + """
+    record 0300 has RATE
+      defines RATE
+    record C800 under C010 has RATE
+      summarizes C170 as RATE
+      refers RATE to 0300
+    """
+
+  expect extracted(layout, "0300|old 0300|new C010|1 C100|a C170|new| C800|old", "1")
+    == "0300|new C010|1 C100|a C170|new| C800|new"
+}
+
+test "an amount that can't be added exactly is refused" {
+  expect extracted(per_receipt, "C010|1 C100|a C170|7|1.50", "1")
+    == `|C170|7|1.50|: "1.50" isn't an amount like 1234,56, or is out of range`
+  expect extracted(per_receipt, "C010|1 C100|a C170||9000000000000 C170||900000000000", "1")
+    == "|C170||900000000000|: a sum in C190 is too large"
+}

@@ -10,10 +10,14 @@ pub data Kind {
   key_field: Size? = none,  // Only a definition has a key.
   references: List<Reference> = [],
   summary: Summary? = none,
+  cancellation: Cancellation? = none,
 }
 
 // A field that holds the key of a definition.
 pub data Reference { field: Size, target: Code }
+
+// A record is canceled if this field has one of these values.
+pub data Cancellation { field: Size, values: List<Text> }
 
 // How to rebuild a kind's records from those of `source`. There's a column for each field.
 pub data Summary { source: Code, columns: List<Column> }
@@ -35,7 +39,11 @@ pub fn Kind.depth(self) -> Size { @ancestors.size }
 // Returns the codes from the block's opener down to this kind itself.
 pub fn Kind.path(self) -> List<Code> { @ancestors + [@code] }
 
-pub fn Kind.is_opener(self) -> Bool { @code == lines.opener_of(@code.block()) }
+pub fn Kind.is_canceled(self, line: [u8]) -> Bool {
+  cancellation = @cancellation else return false
+  status = lines.field(line, cancellation.field)
+  cancellation.values.any(value => value.bytes == status)
+}
 
 // Whether records of this kind name a store, or are under one that does.
 pub fn Layout.is_per_store(self, kind: Kind) -> Bool {

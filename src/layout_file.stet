@@ -1,6 +1,6 @@
 // Reads a layout, and refuses one that the rest of the program couldn't follow. README.md describes
 // the format.
-import ./layout { Column, FieldAt, Kind, Layout, Reference, Summary }
+import ./layout { Cancellation, Column, FieldAt, Kind, Layout, Reference, Summary }
 import ./lines { Code }
 
 pub data BadLayout { line_number: Int, message: Text }
@@ -18,6 +18,7 @@ const rule_forms: List<Text> = [
   "`store FIELD`",
   "`defines FIELD`",
   "`refers FIELD to CODE`",
+  "`canceled when FIELD is VALUE...`",
   "`summarizes CODE as COLUMN...`",
 ]
 
@@ -108,6 +109,14 @@ fn apply_rule(edit layout: Layout, code: Code, rule: Statement) {
       field: find_field(rule, kind, field),
       target: read_code(rule, target),
     })
+    ["canceled", "when", field, "is", _, ..] => {
+      cancellation = Cancellation { field: find_field(rule, kind, field), values: rule.words[4..] }
+      if cancellation.values.any(value => value.has(',') or value.has('"') or value.has('|')) {
+        fail rule.error("write the values with only spaces between them, as in `is 02 03`")
+      }
+
+      set_once(edit kind.cancellation, cancellation, rule)
+    }
     else => fail rule.error("expected {rule_forms.join(", or ")}")
   }
 }
@@ -177,7 +186,7 @@ fn check_rule(layout: Layout, kind: Kind, rule: Statement) {
 }
 
 fn check_summary(layout: Layout, kind: Kind, summary: Summary, rule: Statement) {
-  if kind.store_field is not none {
+  if kind.store_field is not none or kind.cancellation is not none {
     fail rule.error("{kind.code} is a summary, so its other rules can only be `refers`")
   }
 

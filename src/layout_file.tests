@@ -134,3 +134,11 @@ test "a summary that couldn't be rebuilt is refused" {
     "{receipts}record E010 has A\nstore A\nrecord E110 under E010 has\nsummarizes C170 as"
   ) == "8: each store has its own E110, but C170 belongs to no store"
 }
+
+test "a `canceled` rule that would never match is refused" {
+  expect refusal("record C100 has A\ncanceled when A is").starts_with("3: expected `store FIELD`")
+  expect refusal("record C100 has A\ncanceled when A is {each("02, 03", `"02"`, "02|03")}")
+    == "3: write the values with only spaces between them, as in `is 02 03`"
+  expect summary_refusal("C170 as RATE\ncanceled when A is 02")
+    == "5: C190 is a summary, so its other rules can only be `refers`"
+}

@@ -31,6 +31,7 @@ fn add_up(layout: Layout, kind: Kind, summary: Summary, records: [Record]) -> Ma
     path.truncate(layout.kinds[record.code].depth())
     path.push(at)
     if record.code != summary.source { continue }
+    if path.any(outer => is_canceled(layout, records[outer])) { continue }
 
     scope = shared_scope(layout, kind, summary, record) else :under(path[kind.depth() - 1])
     key = group_key(kind, summary, records, path)
@@ -45,6 +46,10 @@ fn add_up(layout: Layout, kind: Kind, summary: Summary, records: [Record]) -> Ma
   }
 
   totals
+}
+
+fn is_canceled(layout: Layout, record: Record) -> Bool {
+  layout.kinds[record.code].is_canceled(record.text)
 }
 
 // Returns the scope that a source or a summary's parent falls in, if they're in different blocks.

@@ -73,3 +73,30 @@ test "an amount that can't be added exactly is refused" {
   expect extracted(per_receipt, "C010|1 C100|a C170||9000000000000 C170||900000000000", "1")
     == "|C170||900000000000|: a sum in C190 is too large"
 }
+
+const with_cancellations = """
+  record 0200 has CODE
+    defines CODE
+  record C100 has STORE STATUS TOTAL
+    store STORE
+    canceled when STATUS is 02 03
+  record C170 under C100 has PRODUCT STATUS TOTAL
+    refers PRODUCT to 0200
+    canceled when STATUS is S
+  record C190 under C100 has PRODUCT TOTAL
+    summarizes C170 as PRODUCT sum(TOTAL)
+  record C800 has RECEIPTS
+    summarizes C100 as sum(TOTAL)
+  record C810 has ITEMS
+    summarizes C170 as sum(TOTAL)
+  """
+
+test "a canceled receipt stays listed, with its items and their definitions, but adds nothing" {
+  kept = "0200|x C100|1|02|5 C170|x||5 C100|1|03|void C170|x||void C100|1|2|7 C170|||7"
+  expect extracted(with_cancellations, kept, "1") == "{kept} C190||7,00 C800|7,00 C810|7,00"
+}
+
+test "one item of a receipt may be canceled" {
+  kept = "C100|1|00|3 C170||S|1 C170||N|3"
+  expect extracted(with_cancellations, kept, "1") == "{kept} C190||3,00 C800|3,00 C810|3,00"
+}

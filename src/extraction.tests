@@ -1,0 +1,140 @@
+// Compares whole extracts with a slow, plain model that's written from SPEC.md and README.md.
+import ./layout_file
+import ./writer
+
+const layout_text = """
+  record 0000 has NAME
+  record 0190 has CODE
+    defines CODE
+  record 0200 has CODE UNIT
+    defines CODE
+    refers UNIT to 0190
+  record 0210 under 0200 has INGREDIENT
+    refers INGREDIENT to 0200
+  record C100 has STORE STATUS
+    store STORE
+    canceled when STATUS is 02
+  record C170 under C100 has PRODUCT RATE TAX
+    refers PRODUCT to 0200
+  record C190 under C100 has RATE TAX
+    summarizes C170 as RATE sum(TAX)
+  record E010 has STORE
+    store STORE
+  record E110 under E010 has RATE TAX
+    summarizes C170 as RATE sum(TAX)
+  record E900 has TAX
+    summarizes C170 as sum(TAX)
+  """
+
+// Stores, products, units and rates share a few names, so that they often meet.
+type Id = Int where 0 <= it <= 3
+data Product { unit: Id?, ingredients: List<Id> }
+data Item { product: Id, rate: Id, cents: i32 }
+data Receipt { store: Id, is_canceled: Bool, items: List<Item> }
+data Month { products: [Product; 4], receipts: List<Receipt> }
+
+fn money(cents: Int) -> Text {
+  "{if cents < 0 { "-" } else { "" }}{cents.abs() / 100},{(cents.abs() % 100).zero_pad(2)}"
+}
+
+fn rate_rows(code: Str, items: [Item]) -> List<Text> {
+  var rates = List<Id>()
+  for item in items { rates.push_unique(item.rate) }
+  rates.map(rate => {
+    "|{code}|{rate}|{money(items.filter(item => item.rate == rate).sum(item => Int(item.cents)))}|"
+  })
+}
+
+fn counted_items(receipts: [Receipt]) -> List<Item> {
+  receipts.filter(receipt => not receipt.is_canceled).flat_map(receipt => receipt.items)
+}
+
+fn block(name: Str, records: [Text], lines_before: Int = 0) -> List<Text> {
+  var framed: List<Text> = ["|{name}001|{if records.is_empty() { 1 } else { 0 }}|"]
+  framed.extend(records)
+  framed + ["|{name}990|{lines_before + records.size + 2}|"]
+}
+
+// Writes the census with blanks, and then fills them in by counting the finished file.
+fn with_census(body: List<Text>) -> List<Text> {
+  var codes = List<Text>()
+  for line in body { codes.push_unique(line[1..5]) }
+  codes.append(["9001", "9900", "9990", "9999"])
+  draft = body + ["|9001|0|"] + codes.map(_ => Text("|9900|")) + ["|9990|", "|9999|"]
+  body
+    + ["|9001|0|"]
+    + codes.map(code => "|9900|{code}|{draft.count(line => line.starts_with("|{code}|"))}|")
+    + ["|9990|{draft.count(line => line.starts_with("|9"))}|", "|9999|{draft.size}|"]
+}
+
+fn register(month: Month, stores: [Id], products: [Id], units: [Id]) -> List<Text> {
+  var catalog = units.map(unit => "|0190|{unit}|")
+  for id in products {
+    product = month.products[id]
+    catalog.push(if product.unit is some(unit) { "|0200|{id}|{unit}|" } else { "|0200|{id}||" })
+    for ingredient in product.ingredients { catalog.push("|0210|{ingredient}|") }
+  }
+
+  receipts = month.receipts.filter(receipt => stores.has(receipt.store))
+  var sales = List<Text>()
+  for receipt in receipts {
+    sales.push("|C100|{receipt.store}|{if receipt.is_canceled { "02" } else { "00" }}|")
+    for item in receipt.items {
+      sales.push("|C170|{item.product}|{item.rate}|{money(item.cents)}|")
+    }
+
+    if not receipt.is_canceled { sales.append(rate_rows("C190", receipt.items)) }
+  }
+
+  var taxes = List<Text>()
+  for store in stores {
+    taxes.push("|E010|{store}|")
+    taxes.append(rate_rows("E110", counted_items(receipts.filter(each => each.store == store))))
+  }
+
+  taxes.push("|E900|{money(counted_items(receipts).sum(item => Int(item.cents)))}|")
+  header: List<Text> = ["|0000|Chain|"]
+  with_census(header + block("0", catalog, 1) + block("C", sales) + block("E", taxes))
+}
+
+const everything: List<Id> = [0, 1, 2, 3]
+
+fn model_extract(month: Month, stores: [Id]) -> List<Text> {
+  var needed = month.receipts
+    .filter(receipt => stores.has(receipt.store))
+    .flat_map(receipt => receipt.items.map(item => item.product))
+  for _ in everything {
+    for id in everything {
+      if needed.has(id) { needed.extend(month.products[id].ingredients) }
+    }
+  }
+
+  products = everything.filter(id => needed.has(id))
+  units = everything.filter(unit => products.any(id => month.products[id].unit == unit))
+  register(month, stores, products, units)
+}
+
+fn real_extract(input: [Text], stores: [Id]) -> List<Text> {
+  names = stores.map(store => copy "{store}".bytes)
+  var extraction = Extraction(layout_file.parse(layout_text), names, ignores_counts: false)
+  for line in input { extraction.add(line) }
+  var output = List<Text>()
+  writer.write(extraction.finish(), line => output.push(line.utf8_lossy()))
+  output
+}
+
+test "the extract matches the model's" (month: Month, first: Id, others: List<Id>) {
+  chosen = [first] + others
+  input = register(month, everything, everything, everything)
+  expected = model_extract(month, everything.filter(store => chosen.has(store)))
+  expect real_extract(input, chosen) == expected
+}
+
+test "an extract is a sound register, from which one store comes out the same" (
+  month: Month,
+  first: Id,
+  second: Id,
+) {
+  input = register(month, everything, everything, everything)
+  expect real_extract(real_extract(input, [first, second]), [first]) == real_extract(input, [first])
+}

@@ -107,3 +107,17 @@ test "files that can't be used are reported" with scenarios {
 test "whatever fails, the saved extract is whole or absent" with scenarios {
   with_tool(() => check_all_or_nothing("{command} -o out"))
 }
+
+const example_layout: [u8] = embed "../examples/chain.layout"
+const example_register: [u8] = embed "../examples/december.txt"
+const example_extract: [u8] = embed "../examples/december-001-003.txt"
+
+test "the example in README.md" with scenarios {
+  files = [("layout", example_layout), ("in", example_register)]
+  scenarios.run(main, autostart: false, files: files, () => {
+    expect run_command("in --layout layout --store 001 --store 003")
+      == CommandResult { stdout: example_extract.utf8_lossy() }
+    expect run_command("in --layout layout -s 001 -s 002 -s 003")
+      == CommandResult { stdout: example_register.utf8_lossy() }
+  })
+}

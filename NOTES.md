@@ -13,3 +13,20 @@
 4. A canceled receipt stays listed, but adds nothing to any sum.
 5. The closing census counts every line exactly, including its own.
 6. A run that fails leaves no extract that looks complete, and no run changes the register.
+
+## Other rules
+- A canceled receipt keeps its items, so the extract has their definitions too. Its amounts aren't read.
+- A receipt's own fields, such as its total, are never recomputed. Nor are the register's old summaries compared with the new ones.
+- A summary's rows are in the order that their groups first appear. They go under each of their parent's records, ahead of any sibling that the layout declares later. Where the register has no such parent or block, there's no summary.
+- With nothing to add up, a summary has no rows, unless it groups by nothing. Then it has one row of zeros.
+- A summary in a different block from its source can have only one parent record for each store, or one in all if it belongs to no store. A second is refused, since it would report the same sales twice.
+- A summary has one source, which can't be the header, a definition or another summary. Nothing can be under a summary.
+- An amount has a decimal comma, no thousands separators, at most six places, and a size below about 9.2 trillion, as does a sum. An empty one is zero. Nothing is rounded, and sums are written with two places, or more if they need them.
+- A definition that's missing or given twice is an error only if the extract needs it.
+- Definitions don't nest, nor do stores. A record that belongs to no store can't refer to a store's own definition.
+- Every line has to match the layout's codes, nesting and number of fields, even in a store that wasn't chosen. A record that should name a store and doesn't is refused.
+- Stores, keys and statuses are compared byte for byte, so store `1` isn't `001`. A layout is in UTF-8, and its text isn't converted to the register's encoding.
+- A block that's left with no records stays, and its opener says 1 in place of 0.
+- The census lists codes in the order that they first appear.
+- The extract's lines end as the register's first line does, with CR LF or LF. A byte-order mark is dropped.
+- Blank lines or a digital signature after 9999 are dropped, since the signature wouldn't fit the extract. Anything else there is refused.

@@ -16,7 +16,7 @@ pipe, such as /dev/stdin.
 |-|-|
 | 1 | The register is damaged, or lacks a chosen store. Nothing is written. |
 | 2 | The options or the layout are wrong, or a file can't be read. Nothing is written. |
-| 3 | The extract couldn't be written. If standard output is what failed, the code is 101, or 141 for a closed pipe. |
+| 3 | The extract couldn't be written. |
 
 The register is read once, and only the extract and the shared definitions are held in memory. Two
 of 50 stores from a register of 830 MB took 4 seconds and 200 MB. All 50 took 40 seconds and 3.5 GB.

@@ -32,6 +32,23 @@ test "definitions that need each other are kept or dropped together" {
   expect store_1("{cycle} C100|1|") == "C100|1|"
 }
 
+test "records at any depth under a definition are kept or dropped with it, and so are their needs" {
+  layout = shared_catalog + """
+
+    record 0211 under 0210 has UNIT
+      refers UNIT to 0190
+    record 0212 under 0211 has SUPPLIER
+      refers SUPPLIER to 0150
+    """
+
+  cake = "0200|cake| 0210| 0211|KG 0212|a"
+  soup = "0200|soup| 0210| 0211|L 0212|b"
+  catalog = "0150|a 0150|b 0190|KG 0190|L {cake} {soup}"
+  expect extracted(layout, "{catalog} C100|1| C170|cake", "1")
+    == "0150|a 0190|KG {cake} C100|1| C170|cake"
+  expect extracted(layout, "{catalog} C100|1|", "1") == "C100|1|"
+}
+
 test "the same key in another kind of definition isn't needed" {
   expect store_1("0150|7 0190|7 0200|7| C100|1|7") == "0150|7 C100|1|7"
 }
@@ -67,4 +84,20 @@ test "a store's own definitions serve only that store" {
     == "0140|1 0140|2 0200|x|b 0500|b C100|2|x"
   expect extracted(own_catalogs, "{catalogs} C100|1|y", "1 2")
     == `|C100|1|y|: C100 needs the 0200 "y", which isn't defined for this store`
+}
+
+test "a store's own definitions may be at any depth under its record" {
+  layout = """
+    record 0140 has STORE
+      store STORE
+    record 0145 under 0140 has AISLE
+    record 0200 under 0145 has CODE
+      defines CODE
+    record C100 has STORE PRODUCT
+      store STORE
+      refers PRODUCT to 0200
+    """
+
+  expect extracted(layout, "0140|1 0145|a 0200|x 0140|2 0145|b 0200|x C100|2|x", "1 2")
+    == "0140|1 0145|a 0140|2 0145|b 0200|x C100|2|x"
 }

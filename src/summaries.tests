@@ -100,3 +100,27 @@ test "one item of a receipt may be canceled" {
   kept = "C100|1|00|3 C170||S|1 C170||N|3"
   expect extracted(with_cancellations, kept, "1") == "{kept} C190||3,00 C800|3,00 C810|3,00"
 }
+
+test "a cancellation reaches every level under it, and no further" {
+  layout = """
+    record C100 has STORE STATUS
+      store STORE
+      canceled when STATUS is 02
+    record C170 under C100 has STATUS
+      canceled when STATUS is S
+    record C171 under C170 has TAX
+    record C172 under C171 has TAX
+    record C800 has TAX
+      summarizes C171 as sum(TAX)
+    record C810 has TAX
+      summarizes C172 as sum(TAX)
+    """
+
+  kept = "C100|1|02 C170|N C171|1 C172|10 C100|1|00 C170|S C171|2 C172|20 C170|N C171|4 C172|40"
+  expect extracted(layout, kept, "1") == "{kept} C800|4,00 C810|40,00"
+}
+
+test "a status that's only like a canceled one doesn't cancel" {
+  kept = "C100|1|{each("021", "102", "0", "2", "", "0203")}|5 C170||{each("SN", "NS", "s")}|5"
+  expect extracted(with_cancellations, kept, "1") == "{kept} C190||5,00 C800|5,00 C810|5,00"
+}

@@ -12,11 +12,15 @@ const layout_text = """
     refers UNIT to 0190
   record 0210 under 0200 has INGREDIENT
     refers INGREDIENT to 0200
+  record 0211 under 0210 has UNIT
+    refers UNIT to 0190
   record C100 has STORE STATUS
     store STORE
-    canceled when STATUS is 02
-  record C170 under C100 has PRODUCT RATE TAX
+    canceled when STATUS is 02 03
+  record C170 under C100 has PRODUCT STATUS RATE TAX
     refers PRODUCT to 0200
+    canceled when STATUS is 03
+  record C171 under C170 has FEE
   record C190 under C100 has RATE TAX
     summarizes C170 as RATE sum(TAX)
   record E010 has STORE
@@ -25,13 +29,27 @@ const layout_text = """
     summarizes C170 as RATE sum(TAX)
   record E900 has TAX
     summarizes C170 as sum(TAX)
+  record E910 has FEE
+    summarizes C171 as sum(FEE)
   """
 
 // Stores, products, units and rates share a few names, so that they often meet.
 type Id = Int where 0 <= it <= 3
-data Product { unit: Id?, ingredients: List<Id> }
-data Item { product: Id, rate: Id, cents: i32 }
-data Receipt { store: Id, is_canceled: Bool, items: List<Item> }
+
+// 03 cancels a receipt or an item, and 02 only a receipt. The others are near misses.
+table Status | text: Str {
+  regular    | "00"
+  canceled   | "02"
+  voided     | "03"
+  longer     | "021"
+  shorter    | "0"
+  blank      | ""
+}
+
+data Ingredient { product: Id, unit: Id? }
+data Product { unit: Id?, ingredients: List<Ingredient> }
+data Item { product: Id, status: Status, rate: Id, cents: i32, fees: List<i32> }
+data Receipt { store: Id, status: Status, items: List<Item> }
 data Month { products: [Product; 4], receipts: List<Receipt> }
 
 fn money(cents: Int) -> Text {
@@ -47,7 +65,10 @@ fn rate_rows(code: Str, items: [Item]) -> List<Text> {
 }
 
 fn counted_items(receipts: [Receipt]) -> List<Item> {
-  receipts.filter(receipt => not receipt.is_canceled).flat_map(receipt => receipt.items)
+  receipts
+    .filter(receipt => receipt.status is not :canceled | :voided)
+    .flat_map(receipt => receipt.items)
+    .filter(item => item.status is not :voided)
 }
 
 fn block(name: Str, records: [Text], lines_before: Int = 0) -> List<Text> {
@@ -73,18 +94,22 @@ fn register(month: Month, stores: [Id], products: [Id], units: [Id]) -> List<Tex
   for id in products {
     product = month.products[id]
     catalog.push(if product.unit is some(unit) { "|0200|{id}|{unit}|" } else { "|0200|{id}||" })
-    for ingredient in product.ingredients { catalog.push("|0210|{ingredient}|") }
+    for ingredient in product.ingredients {
+      catalog.push("|0210|{ingredient.product}|")
+      if ingredient.unit is some(unit) { catalog.push("|0211|{unit}|") }
+    }
   }
 
   receipts = month.receipts.filter(receipt => stores.has(receipt.store))
   var sales = List<Text>()
   for receipt in receipts {
-    sales.push("|C100|{receipt.store}|{if receipt.is_canceled { "02" } else { "00" }}|")
+    sales.push("|C100|{receipt.store}|{receipt.status.text}|")
     for item in receipt.items {
-      sales.push("|C170|{item.product}|{item.rate}|{money(item.cents)}|")
+      sales.push("|C170|{item.product}|{item.status.text}|{item.rate}|{money(item.cents)}|")
+      for fee in item.fees { sales.push("|C171|{money(fee)}|") }
     }
 
-    if not receipt.is_canceled { sales.append(rate_rows("C190", receipt.items)) }
+    sales.append(rate_rows("C190", counted_items([receipt])))
   }
 
   var taxes = List<Text>()
@@ -93,12 +118,18 @@ fn register(month: Month, stores: [Id], products: [Id], units: [Id]) -> List<Tex
     taxes.append(rate_rows("E110", counted_items(receipts.filter(each => each.store == store))))
   }
 
-  taxes.push("|E900|{money(counted_items(receipts).sum(item => Int(item.cents)))}|")
+  items = counted_items(receipts)
+  taxes.push("|E900|{money(items.sum(item => Int(item.cents)))}|")
+  taxes.push("|E910|{money(items.flat_map(item => item.fees).sum(fee => Int(fee)))}|")
   header: List<Text> = ["|0000|Chain|"]
   with_census(header + block("0", catalog, 1) + block("C", sales) + block("E", taxes))
 }
 
 const everything: List<Id> = [0, 1, 2, 3]
+
+fn measures_in(product: Product, unit: Id) -> Bool {
+  product.unit == unit or product.ingredients.any(ingredient => ingredient.unit == unit)
+}
 
 fn model_extract(month: Month, stores: [Id]) -> List<Text> {
   var needed = month.receipts
@@ -106,12 +137,14 @@ fn model_extract(month: Month, stores: [Id]) -> List<Text> {
     .flat_map(receipt => receipt.items.map(item => item.product))
   for _ in everything {
     for id in everything {
-      if needed.has(id) { needed.extend(month.products[id].ingredients) }
+      if needed.has(id) {
+        needed.append(month.products[id].ingredients.map(each => each.product))
+      }
     }
   }
 
   products = everything.filter(id => needed.has(id))
-  units = everything.filter(unit => products.any(id => month.products[id].unit == unit))
+  units = everything.filter(unit => products.any(id => measures_in(month.products[id], unit)))
   register(month, stores, products, units)
 }
 

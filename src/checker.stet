@@ -31,8 +31,20 @@ pub type Checker {
 
 pub fn Checker.new(ignores_counts: Bool) -> Checker { Checker { ignores_counts } }
 
+// Whether 9999 has been read.
+pub spec fn Checker.has_ended(self) -> Bool { @stage is :finished | :in_signature }
+
+pub spec fn is_closer_or_census(line: [u8]) -> Bool {
+  line is ['|', '9', ..] | ['|', _, '9', '9', '0', '|', ..]
+}
+
 // Returns the line's code if it's one of the layout's kinds, and none if it only closes or counts.
 pub fn Checker.check(edit self, layout: Layout, line: [u8]) -> Code? {
+  claim if succeeds and result is some(code) { lines.has_code(line, code) }
+
+  // No record is passed over.
+  claim if succeeds and result is none { (old self).has_ended() or is_closer_or_census(line) }
+
   @line_number += 1
   if @stage is :finished | :in_signature {
     @check_trailer(line)

@@ -2,9 +2,30 @@
 import ./checker { Checker }
 import ./definitions
 import ./layout { Layout }
+import ./lines
 import ./records { Record }
-import ./selection { Selection }
+import ./selection { Entry, Selection }
 import ./summaries
+
+// A record's text, and the name of the store that it belongs to.
+spec data Selected { text: List<u8>, store: List<u8>? }
+
+// The records of the chosen stores and of the whole chain, apart from the register's summaries.
+spec fn selected(entries: [Entry], chosen: Set<List<u8>>) -> [Selected] {
+  last = entries.last() else return []
+  earlier = selected(entries[..entries.size - 1], chosen)
+  store = selection.store_at(entries, last.depth())
+  if last.kind.summary is not none or store is some(name) and not chosen.has(name) {
+    return earlier
+  }
+
+  earlier + [Selected { text: last.text, store }]
+}
+
+spec fn as_selected(record: Record, chosen: Set<List<u8>>) -> Selected {
+  store = if record.store is some(position) { chosen.keys().get(position) } else { none }
+  Selected { text: record.text, store }
+}
 
 pub type Extraction {
   layout: Layout,
@@ -12,24 +33,44 @@ pub type Extraction {
   selection: Selection,
   records: List<Record> = [],
 }
+  // It holds every record of the chosen stores, unchanged and in order, and none of another store.
+  claim @records.map(record => as_selected(record, @selection.chosen))
+    == selected(@selection.seen, @selection.chosen)
+  claim every record in @records { lines.has_code(record.text, record.code) }
 
 pub fn Extraction.new(take layout: Layout, stores: [List<u8>], ignores_counts: Bool) -> Extraction {
+  claim every name: List<u8> { result.selection.chosen.has(name) == stores.has(name) }
+  claim result.selection.seen.is_empty()
+
   Extraction { layout, checker: Checker(ignores_counts), selection: Selection(stores) }
 }
 
 // Other stores' records are dropped here, so memory grows with the extract and not the register.
 pub fn Extraction.add(edit self, line: [u8]) {
+  claim identical(@layout, old @layout) and identical(@selection.chosen, old @selection.chosen)
+
+  // The selection sees each of the register's records once, as the kind that its code names.
+  spec earlier = old @selection.seen
+  claim if succeeds {
+    if @selection.seen == earlier {
+      (old @checker).has_ended() or checker.is_closer_or_census(line)
+    } else {
+      any code, kind in @layout.kinds {
+        lines.has_code(line, code) and @selection.seen == earlier + [Entry { kind, text: line }]
+      }
+    }
+  }
+
   code = @checker.check(@layout, line) else return
   line_number = @checker.line_number
   kind = @layout.kinds[code]
-  if kind.summary is not none { return }  // It's rebuilt at the end.
-
   store: Size? = match @selection.owner_of(kind, line, line_number) {
     :chain => none
     :chosen_store(position) => position
     :other_store => return
   }
 
+  if kind.summary is not none { return }  // It's rebuilt at the end.
   @records.push(Record { code, text: line, line_number, store })
 }
 

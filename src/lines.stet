@@ -25,8 +25,17 @@ pub fn opener_of(block: Block) -> Code { Code([block, '0', '0', '1']) }
 
 pub fn closer_of(block: Block) -> Code { Code([block, '9', '9', '0']) }
 
+pub spec fn has_code(line: [u8], code: Code) -> Bool {
+  line.size >= 6
+    and line[0] == '|'
+    and line[5] == '|'
+    and code == Code([line[1], line[2], line[3], line[4]])
+}
+
 // Returns none unless the line starts with a code between pipes, and ends with a pipe.
 pub fn code_of(line: [u8]) -> Code? {
+  claim if result is some(code) { has_code(line, code) }
+
   if line.size < 6 or line[0] != '|' or line[5] != '|' or not line.ends_with("|") { return none }
   Code.read(line[1..5])
 }
@@ -37,8 +46,13 @@ pub fn start(code: Code) -> List<u8> { concat(["|", code.value, "|"]) }
 // The code doesn't count as a field.
 pub fn field_count(line: [u8]) -> Int { line.count(byte => byte == '|') - 2 }
 
-// Field 0 is the first one after the code. The line has to have that field.
+// Field 0 is the first one after the code.
+pub spec fn field_of(line: [u8], index: Int) -> [u8] { line.parts('|').get(index + 2) else [] }
+
+// The line has to have that field.
 pub fn field(line: [u8], index: Size) -> [u8] {
+  claim result == field_of(line, index)
+
   line.split('|').get(index + 2) else panic("a line's fields are counted when it's read")
 }
 

@@ -8,18 +8,72 @@ pub type Owner = chain | chosen_store(Size) | other_store
 
 pub data UnknownStore { name: List<u8> }
 
+// One of the register's records, whichever store it belongs to.
+pub spec data Entry { kind: Kind, text: List<u8> }
+
+pub spec fn Entry.depth(self) -> Int { @kind.ancestors.size }
+
+// The store of the latest entry at this depth: the one that it names, or else its parent's.
+pub spec fn store_at(entries: [Entry], depth: Int) -> List<u8>? {
+  last = entries.last() else return none
+  earlier = entries[..entries.size - 1]
+  if last.depth() != depth { return store_at(earlier, depth) }
+  if last.kind.store_field is some(index) { return lines.field_of(last.text, index) }
+  if depth == 0 { none } else { store_at(earlier, depth - 1) }
+}
+
+// Each entry is at most one level below the one before it.
+spec fn is_nested(entries: [Entry]) -> Bool {
+  every at in 1..entries.size { entries[at].depth() <= entries[at - 1].depth() + 1 }
+}
+
+// However deep a record is under a store's, it never passes for another store's or the chain's.
+pub proof fn store_reaches_every_level(entries: [Entry], outer: Size, index: Size) {
+  require is_nested(entries), outer < entries.size, entries[outer].kind.store_field == index
+  require every inner in entries[outer + 1..] {
+    inner.depth() > entries[outer].depth() and inner.kind.store_field is none
+  }
+
+  claim every depth in entries[outer].depth()..=entries[entries.size - 1].depth() {
+    store_at(entries, depth) == lines.field_of(entries[outer].text, index)
+  }
+
+  if outer < entries.size - 1 {
+    store_reaches_every_level(entries[..entries.size - 1], outer, index)
+  }
+}
+
+spec fn stands_for(owner: Owner, chosen: Set<List<u8>>, store: List<u8>?) -> Bool {
+  match owner {
+    :chain => store is none
+    :chosen_store(position) => position < chosen.size and store == chosen.keys()[position]
+    :other_store => store is some(name) and not chosen.has(name)
+  }
+}
+
 pub type Selection {
-  chosen: Set<List<u8>>,
+  pub readonly chosen: Set<List<u8>>,
   found: Set<Size> = Set(),
   open_owners: List<Owner> = [],  // From the block's opener down to the latest record.
+  pub readonly seen: ProofOnly<List<Entry>> = proof_only([]),
 }
+  claim every depth, owner in @open_owners { stands_for(owner, @chosen, store_at(@seen, depth)) }
+  claim is_nested(@seen)
+  claim if @seen.last() is some(last) { @open_owners.size == last.depth() + 1 }
 
 pub fn Selection.new(chosen: [List<u8>]) -> Selection { Selection { chosen: Set.of(chosen) } }
 
 // Give it each record in order, once its nesting has been checked.
 pub fn Selection.owner_of(edit self, kind: Kind, line: [u8], line_number: Int) -> Owner {
-  @open_owners.truncate(kind.depth())
-  var owner = @open_owners.last() else :chain
+  require kind.depth() <= @open_owners.size
+  claim identical(@chosen, old @chosen)
+  claim fails == (kind.store_field is some(index) and lines.field_of(line, index).is_empty())
+  claim @seen == if succeeds { old @seen + [Entry { kind, text: line }] } else { old @seen }
+  claim if succeeds {
+    stands_for(result, @chosen, store_at(@seen, kind.ancestors.size))
+  }
+
+  var owner = @open_owners[..kind.depth()].last() else :chain
   if kind.store_field is some(index) {
     name = lines.field(line, index)
     if name.is_empty() {
@@ -33,7 +87,9 @@ pub fn Selection.owner_of(edit self, kind: Kind, line: [u8], line_number: Int) -
     }
   }
 
+  @open_owners.truncate(kind.depth())
   @open_owners.push(owner)
+  @seen = proof_only(@seen + [Entry { kind, text: line }])
   owner
 }
 

@@ -17,17 +17,29 @@ pub fn Line.code(self) -> Code {
   }
 }
 
-pub fn Line.text(self) -> Text {
+pub fn Line.text(self) -> List<u8> {
+  claim spells(result, self)
+
   match self {
-    :opener => "|{opener_code}|0|"
-    :count(code, count) => "|{count_code}|{code}|{count}|"
-    :block_total(total) => "|{block_total_code}|{total}|"
-    :file_total(total) => "|{file_total_code}|{total}|"
+    :opener => lines.with_number(opener_code, 0)
+    :count(code, count) => concat(["|", count_code.value, lines.with_number(code, count)])
+    :block_total(total) => lines.with_number(block_total_code, total)
+    :file_total(total) => lines.with_number(file_total_code, total)
+  }
+}
+
+pub spec fn spells(text: [u8], line: Line) -> Bool {
+  match line {
+    :opener => lines.is_numbered(text, opener_code, 0)
+    :count(code, count) =>
+      lines.has_code(text, count_code) and lines.is_numbered(text[5..], code, count)
+    :block_total(total) => lines.is_numbered(text, block_total_code, total)
+    :file_total(total) => lines.is_numbered(text, file_total_code, total)
   }
 }
 
 // How many lines of the finished file have this code.
-spec fn occurrences(body: [Code], census: [Line], code: Code) -> Int {
+pub spec fn occurrences(body: [Code], census: [Line], code: Code) -> Int {
   body.count(each => each == code) + census.count(line => line.code() == code)
 }
 

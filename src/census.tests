@@ -1,6 +1,6 @@
 test "the census counts its own lines" {
   body = ["0000", "0001", "0200", "0200", "0990"].map(text => Code.read(text) else panic("a code"))
-  expect census_of(body).map(line => line.text()) == [
+  expect census_of(body).map(line => line.text().utf8_lossy()) == [
     "|9001|0|",
     "|9900|0000|1|",
     "|9900|0001|1|",

@@ -36,7 +36,6 @@ pub type Extraction {
   // It holds every record of the chosen stores, unchanged and in order, and none of another store.
   claim @records.map(record => as_selected(record, @selection.chosen))
     == selected(@selection.seen, @selection.chosen)
-  claim every record in @records { lines.has_code(record.text, record.code) }
 
 pub fn Extraction.new(take layout: Layout, stores: [List<u8>], ignores_counts: Bool) -> Extraction {
   claim every name: List<u8> { result.selection.chosen.has(name) == stores.has(name) }
@@ -71,7 +70,7 @@ pub fn Extraction.add(edit self, line: [u8]) {
   }
 
   if kind.summary is not none { return }  // It's rebuilt at the end.
-  @records.push(Record { code, text: line, line_number, store })
+  @records.push(Record(code, line, line_number, store))
 }
 
 pub fn Extraction.finish(take self) -> List<Record> {

@@ -152,9 +152,7 @@ fn real_extract(input: [Text], stores: [Id]) -> List<Text> {
   names = stores.map(store => copy "{store}".bytes)
   var extraction = Extraction(layout_file.parse(layout_text), names, ignores_counts: false)
   for line in input { extraction.add(line) }
-  var output = List<Text>()
-  writer.write(extraction.finish(), line => output.push(line.utf8_lossy()))
-  output
+  writer.write(extraction.finish()).map(line => line.utf8_lossy())
 }
 
 test "the extract matches the model's" (month: Month, first: Id, others: List<Id>) {

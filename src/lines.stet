@@ -43,6 +43,17 @@ pub fn code_of(line: [u8]) -> Code? {
 // Begins a line. Each field is then added with a pipe after it.
 pub fn start(code: Code) -> List<u8> { concat(["|", code.value, "|"]) }
 
+// A line whose only field is a number, as an opener or a closer is.
+pub fn with_number(code: Code, number: Int) -> List<u8> {
+  claim is_numbered(result, code, number)
+
+  concat([start(code), "{number}|"])
+}
+
+pub spec fn is_numbered(line: [u8], code: Code, number: Int) -> Bool {
+  has_code(line, code) and line[6..] == signed_decimal(number) + ['|']
+}
+
 // The code doesn't count as a field.
 pub fn field_count(line: [u8]) -> Int { line.count(byte => byte == '|') - 2 }
 

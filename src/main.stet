@@ -6,7 +6,6 @@ import ./checker { BadRegister }
 import ./extraction { Extraction }
 import ./layout_file { BadLayout }
 import ./lines
-import ./records { Record }
 import ./selection { UnknownStore }
 import ./writer
 
@@ -28,7 +27,7 @@ Options is cli.Cli {
   out as "-o --out FILE"
 }
 
-type Extract { records: List<Record>, line_ending: Text }
+type Extract { lines: List<List<u8>>, line_ending: Text }
 type OutputIsInput {}
 
 fn read_extract(options: Options) -> Extract {
@@ -43,7 +42,7 @@ fn read_extract(options: Options) -> Extract {
   var input = io.reader(options.register.path())
   line_ending = peek_line_ending(edit input)
   input.each_line(line => extraction.add(line))
-  Extract { records: extraction.finish(), line_ending }
+  Extract { lines: writer.write(extraction.finish()), line_ending }
 }
 
 // Returns how the first line ends, and leaves it unread.
@@ -57,10 +56,13 @@ fn peek_line_ending(edit input: io.Reader) -> Text {
 }
 
 fn write_extract(extract: Extract, out: Path?) {
-  io.save_or_print(out, add => writer.write(extract.records, line => {
-    add(line)
-    add(extract.line_ending)
-  }))
+  io.save_or_print(
+    out,
+    add => for line in extract.lines {
+      add(line)
+      add(extract.line_ending)
+    },
+  )
 }
 
 fn report(exit_code: u8, message: Str) -> u8 {

@@ -3,12 +3,23 @@
 import ./checker { BadRegister }
 import ./lines { Code }
 
-pub data Record {
-  code: Code,
-  text: List<u8>,
-  line_number: Int,  // Where it is in the register, or where a summary's first source is.
-  store: Size?,      // Its position among the chosen stores, or none if it's the whole chain's.
+pub type Record {
+  pub readonly code: Code,
+  pub readonly text: List<u8>,
+  // Where it is in the register, or where a summary's first source is.
+  pub readonly line_number: Int,
+  // Its position among the chosen stores, or none if it's the whole chain's.
+  pub readonly store: Size?,
 }
+  claim lines.has_code(@text, @code)
+
+pub fn Record.new(code: Code, take text: List<u8>, line_number: Int, store: Size?) -> Record {
+  proved require lines.has_code(text, code)
+
+  Record { code, text, line_number, store }
+}
+
+pub fn Record.into_text(take self) -> List<u8> { take @text }
 
 pub fn Record.field(self, index: Size) -> [u8] { lines.field(@text, index) }
 

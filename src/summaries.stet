@@ -131,15 +131,14 @@ fn rows(kind: Kind, summary: Summary, take groups: Groups, parent: Record) -> Li
     groups[group_key(kind, summary, [], [])] = empty_group(summary, parent.line_number)
   }
 
-  groups.map((key, group) => Record {
-    code: kind.code,
-    text: with_sums(kind, summary, key, group.sums),
-    line_number: group.first_line,
-    store: parent.store,
+  groups.map((key, group) => {
+    Record(kind.code, with_sums(kind, summary, key, group.sums), group.first_line, parent.store)
   })
 }
 
 fn with_sums(kind: Kind, summary: Summary, key: [u8], sums: [Amount]) -> List<u8> {
+  claim lines.has_code(result, kind.code)
+
   var text = lines.start(kind.code), next_sum = 0
   for field, column in summary.columns {
     if column is :sum(_) {

@@ -39,14 +39,30 @@ pub fn Kind.depth(self) -> Size { @ancestors.size }
 // Returns the codes from the block's opener down to this kind itself.
 pub fn Kind.path(self) -> List<Code> { @ancestors + [@code] }
 
+// Whether the record's status is, byte for byte, one of those that cancel it.
+pub spec fn Kind.marks_canceled(self, line: [u8]) -> Bool {
+  @cancellation is some(rule)
+    and any value in rule.values { value.bytes == lines.field_of(line, rule.field) }
+}
+
 pub fn Kind.is_canceled(self, line: [u8]) -> Bool {
+  claim result == @marks_canceled(line)
+
   cancellation = @cancellation else return false
   status = lines.field(line, cancellation.field)
   cancellation.values.any(value => value.bytes == status)
 }
 
-// Whether records of this kind name a store, or are under one that does.
+// Whether records of this kind name a store, or are at any depth under one that does.
+pub spec fn Layout.belongs_to_stores(self, kind: Kind) -> Bool {
+  kind.store_field is not none or any code in kind.ancestors {
+    @kinds.get(code) is some(outer) and outer.store_field is not none
+  }
+}
+
 pub fn Layout.is_per_store(self, kind: Kind) -> Bool {
+  claim result == @belongs_to_stores(kind)
+
   kind.store_field is not none or kind.ancestors.any(code => @kinds[code].store_field is not none)
 }
 

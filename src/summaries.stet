@@ -1,6 +1,8 @@
 // Works out the summaries afresh from the extract's own records.
+part summary_rules
+
 import ./amounts { Amount }
-import ./layout { Kind, Layout, Summary }
+import ./layout { Column, FieldAt, Kind, Layout, Summary }
 import ./lines
 import ./records { Record }
 
@@ -25,27 +27,129 @@ pub fn add_all(layout: Layout, take records: List<Record>) -> List<Record> {
 }
 
 fn add_up(layout: Layout, kind: Kind, summary: Summary, records: [Record]) -> Map<Scope, Groups> {
+  // There's a group just if something adds to it, and its sums are exact. Nothing void adds to any.
+  claim every group: GroupName {
+    if succeeds {
+      has_group(result, group)
+        == any at in 0..records.size { adds_to(layout, kind, summary, records, at, group) }
+    }
+  }
+
+  claim every group: GroupName {
+    every which: Size {
+      if succeeds {
+        sum_in(result, group, which)
+          == range_list(0, records.size)
+            .sum(at => if adds_to(layout, kind, summary, records, at, group) {
+              addend(summary, records[at], which)
+            } else {
+              0
+            })
+      }
+    }
+  }
+
   var totals = Map<Scope, Groups>()
   var path = List<Size>()  // The positions of the latest record and those that it's under.
   for at, record in records {
-    path.truncate(layout.kinds[record.code].depth())
-    path.push(at)
-    if record.code != summary.source { continue }
-    if path.any(outer => is_canceled(layout, records[outer])) { continue }
+    invariant every depth, outer in path { outer == enclosing(layout, records, at - 1, depth) }
+    invariant every group: GroupName {
+      has_group(totals, group)
+        == any done in 0..at { adds_to(layout, kind, summary, records, done, group) }
+    }
 
+    invariant every group: GroupName {
+      every which: Size {
+        sum_in(totals, group, which)
+          == range_list(0, at).sum(done => if adds_to(layout, kind, summary, records, done, group) {
+            addend(summary, records[done], which)
+          } else {
+            0
+          })
+      }
+    }
+
+    record_depth = layout.kinds[record.code].depth()
+    if record_depth > path.size {
+      panic("a record is only kept along with those that it's under")
+    }
+
+    path.truncate(record_depth)
+    path.push(at)
+    prove path == path_to(layout, records, at)
+    if record.code != summary.source { continue }
+    if path.any(outer => is_canceled(layout, records[outer])) {
+      prove is_void(layout, records, at)
+      continue
+    }
+
+    prove not is_void(layout, records, at)
     scope = shared_scope(layout, kind, summary, record) else :under(path[kind.depth() - 1])
     key = group_key(kind, summary, records, path)
-    addends = summary.columns.filter_map(column => {
-      if column is :sum(field) { amount_in(record, field) } else { none }
-    })
+    prove every group: GroupName {
+      adds_to(layout, kind, summary, records, at, group)
+        == (group.scope == scope and group.key == key)
+    }
 
-    edit group = totals.get_or_insert(scope, Map())
-      .get_or_insert_by(key, () => empty_group(summary, record.line_number))
-    group.sums =
-      amounts.added(group.sums, addends) else fail record.error("a sum in {kind.code} is too large")
+    add_to_group(edit totals, scope, key, kind, summary, record)
   }
 
   totals
+}
+
+fn add_to_group(
+  edit totals: Map<Scope, Groups>,
+  scope: Scope,
+  key: [u8],
+  kind: Kind,
+  summary: Summary,
+  record: Record,
+) {
+  claim every name: GroupName {
+    if succeeds {
+      has_group(totals, name)
+        == (has_group(old totals, name) or name.scope == scope and name.key == key)
+    }
+  }
+
+  claim every name: GroupName {
+    every which: Size {
+      if succeeds {
+        sum_in(totals, name, which)
+          == sum_in(old totals, name, which)
+            + if name.scope == scope and name.key == key {
+              addend(summary, record, which)
+            } else {
+              0
+            }
+      }
+    }
+  }
+
+  addends = addends_in(summary, record)
+  edit group = totals.get_or_insert(scope, Map())
+    .get_or_insert_by(key, () => empty_group(summary, record.line_number))
+  group.sums =
+    amounts.added(group.sums, addends) else fail record.error("a sum in {kind.code} is too large")
+}
+
+fn addends_in(summary: Summary, record: Record) -> List<Amount> {
+  claim if succeeds {
+    result.size == summed_fields(summary.columns).size
+      and every which, amount in result { amount.units == addend(summary, record, which) }
+  }
+
+  var addends = List<Amount>()
+  for at, column in summary.columns {
+    invariant addends.size == summed_fields(summary.columns[..at]).size
+    invariant every which, field in summed_fields(summary.columns[..at]) {
+      amounts.parse(lines.field_of(record.text, field)) == addends[which]
+    }
+
+    if column is :sum(field) { addends.push(amount_in(record, field)) }
+  }
+
+  addends
 }
 
 fn is_canceled(layout: Layout, record: Record) -> Bool {
@@ -60,8 +164,12 @@ fn shared_scope(layout: Layout, kind: Kind, summary: Summary, record: Record) ->
 }
 
 fn group_key(kind: Kind, summary: Summary, records: [Record], path: [Size]) -> List<u8> {
+  claim if succeeds { result == key_of(kind, summary.columns, records, path) }
+
   var key = lines.start(kind.code)
-  for column in summary.columns {
+  for at, column in summary.columns {
+    invariant key == key_of(kind, summary.columns[..at], records, path)
+
     match column {
       :group_by_text(place) => key.extend(records[path[place.depth]].field(place.field))
       :group_by_number(place) => {

@@ -1,0 +1,127 @@
+// What the summaries have to be. Only claims use this.
+part of summaries
+
+spec fn depth_of(layout: Layout, record: Record) -> Int {
+  if layout.kinds.get(record.code) is some(kind) { kind.ancestors.size } else { 0 }
+}
+
+// The position of the record at this depth that the one at `at` is under, or else is itself.
+spec fn enclosing(layout: Layout, records: [Record], at: Int, depth: Int) -> Int {
+  if not (0 < at < records.size) or depth_of(layout, records[at]) == depth { return at }
+  enclosing(layout, records, at - 1, depth)
+}
+
+// The positions of a record and all those that it's under, from the outermost.
+spec fn path_to(layout: Layout, records: [Record], at: Int) -> [Int] {
+  record = records.get(at) else return []
+  range_list(0, depth_of(layout, record) + 1).map(depth => enclosing(layout, records, at, depth))
+}
+
+spec fn is_marked_canceled(layout: Layout, records: [Record], at: Int) -> Bool {
+  record = records.get(at) else return false
+  layout.kinds.get(record.code) is some(kind) and kind.marks_canceled(record.text)
+}
+
+// Whether a record is canceled, or is at any depth under one that is.
+spec fn is_void(layout: Layout, records: [Record], at: Int) -> Bool {
+  any outer in path_to(layout, records, at) { is_marked_canceled(layout, records, outer) }
+}
+
+spec fn scope_of(layout: Layout, kind: Kind, source: Record, path: [Int]) -> Scope? {
+  if source.code.value[0] == kind.code.value[0] {
+    return :under(try Size.of(try path.get(kind.ancestors.size - 1)))
+  }
+
+  if layout.belongs_to_stores(kind) { :store(try source.store) } else { :extract }
+}
+
+spec fn field_at(records: [Record], path: [Int], place: FieldAt) -> [u8] {
+  outer = path.get(place.depth) else return []
+  record = records.get(outer) else return []
+  lines.field_of(record.text, place.field)
+}
+
+// What a source puts in one column of its group's key.
+spec fn cell(records: [Record], path: [Int], column: Column) -> [u8] {
+  match column {
+    :group_by_text(place) => field_at(records, path, place)
+    :group_by_number(place) => {
+      text = field_at(records, path, place)
+      if not text.is_empty() and amounts.parse(text) is some(amount) {
+        amounts.format(amount).bytes
+      } else {
+        []
+      }
+    }
+    :constant(text) => text.bytes
+    :sum(_) => []
+  }
+}
+
+spec fn key_of(kind: Kind, columns: [Column], records: [Record], path: [Int]) -> [u8] {
+  ['|']
+    + kind.code.value[..]
+    + ['|']
+    + columns.flat_map(column => cell(records, path, column) + ['|'])
+}
+
+// Whether the record at `at` has to be added to this group of this scope.
+spec fn adds_to(
+  layout: Layout,
+  kind: Kind,
+  summary: Summary,
+  records: [Record],
+  at: Int,
+  group: GroupName,
+) -> Bool {
+  record = records.get(at) else return false
+  path = path_to(layout, records, at)
+  record.code == summary.source
+    and not is_void(layout, records, at)
+    and scope_of(layout, kind, record, path) == group.scope
+    and key_of(kind, summary.columns, records, path) == group.key
+}
+
+data GroupName { scope: Scope, key: List<u8> }
+
+spec fn summed_fields(columns: [Column]) -> [Size] {
+  columns.filter_map(column => if column is :sum(field) { field } else { none })
+}
+
+// What a record has for one of a summary's sums, in millionths.
+spec fn addend(summary: Summary, record: Record, which: Int) -> Int {
+  field = summed_fields(summary.columns).get(which) else return 0
+  if amounts.parse(lines.field_of(record.text, field)) is some(amount) { amount.units } else { 0 }
+}
+
+spec fn has_group(totals: Map<Scope, Groups>, group: GroupName) -> Bool {
+  totals.get(group.scope) is some(groups) and groups.has(group.key)
+}
+
+// One of a group's sums, in millionths.
+spec fn sum_in(totals: Map<Scope, Groups>, group: GroupName, which: Int) -> Int {
+  groups = totals.get(group.scope) else return 0
+  found = groups.get(group.key) else return 0
+  if found.sums.get(which) is some(sum) { sum.units } else { 0 }
+}
+
+// Whatever follows a canceled record adds to no sum, until the register is back at that level.
+pub proof fn canceled_records_add_nothing(
+  layout: Layout,
+  kind: Kind,
+  summary: Summary,
+  records: [Record],
+  canceled: Size,
+  at: Size,
+) {
+  require canceled <= at < records.size, is_marked_canceled(layout, records, canceled)
+  require every inner in records[canceled + 1..at + 1] {
+    depth_of(layout, inner) > depth_of(layout, records[canceled])
+  }
+
+  claim every group: GroupName { not adds_to(layout, kind, summary, records, at, group) }
+
+  spec depth = depth_of(layout, records[canceled])
+  prove every inner in canceled..=at { enclosing(layout, records, inner, depth) == canceled }
+  prove path_to(layout, records, at)[depth] == canceled
+}

@@ -1,5 +1,5 @@
 // Works out the summaries afresh from the extract's own records.
-part summary_rules
+part summary_rules, proofs/summaries
 
 import ./amounts { Amount }
 import ./layout { Column, FieldAt, Kind, Layout, Summary }
@@ -209,13 +209,41 @@ fn with_rows(
   take totals: Map<Scope, Groups>,
   take records: List<Record>,
 ) -> List<Record> {
+  require every record in records { record.code != kind.code }
+
+  // Nothing changes but this summary's rows.
+  claim if succeeds {
+    result.filter(record => record.code != kind.code) == old records
+  }
+
+  // Each parent has the rows of its own groups under it, and no others.
+  claim if succeeds {
+    outline_of(layout, kind, result)
+      == outline_with_rows(layout, kind, summary, old totals, old records, (old records).size)
+  }
+
   var merged = List<Record>(), waiting = List<Record>(), summarized = Set<Scope>()
   for at, record in take records {
-    if not waiting.is_empty() and layout.comes_after(layout.kinds[record.code], kind) {
+    invariant every row in waiting { row.code == kind.code }
+    invariant merged.filter(each => each.code != kind.code) == (old records)[..at]
+    invariant outline_of(layout, kind, merged) + waiting.map(row => row.text)
+      == outline_with_rows(layout, kind, summary, old totals, old records, at)
+    invariant every scope: Scope {
+      is_taken = if scope is :under(parent) { parent < at } else { summarized.has(scope) }
+      is_taken or identical(groups_in(totals, scope), groups_in(old totals, scope))
+    }
+
+    is_parent = kind.ancestors.last() == record.code
+    if not waiting.is_empty()
+        and (is_parent or layout.comes_after(layout.kinds[record.code], kind)) {
+      proof adding_rows(layout, kind, merged, waiting)
       merged.append(replace(edit waiting, []))
     }
 
-    if kind.ancestors.last() == record.code {
+    prove outline_of(layout, kind, merged) + waiting.map(row => row.text)
+      == outline_with_rows(layout, kind, summary, old totals, old records, at)
+    prove waiting.is_empty() or not is_in_outline(layout, kind, record)
+    if is_parent {
       shared = shared_scope(layout, kind, summary, record)
       if shared is some(scope) and not summarized.add(scope) {
         fail record.error(
@@ -223,20 +251,47 @@ fn with_rows(
         )
       }
 
-      waiting = rows(kind, summary, totals.swap_remove(shared else :under(at)) else Map(), record)
+      scope = shared else :under(at)
+      prove scope_under(layout, kind, summary, record, at) == scope
+      prove identical(groups_in(totals, scope), groups_in(old totals, scope))
+      waiting = rows(kind, summary, take_groups(edit totals, scope), record)
     }
 
+    proof adding_record(layout, kind, merged, record)
     merged.push(record)
   }
 
+  proof adding_rows(layout, kind, merged, waiting)
   merged.append(waiting)
   merged
 }
 
-fn rows(kind: Kind, summary: Summary, take groups: Groups, parent: Record) -> List<Record> {
+fn take_groups(edit totals: Map<Scope, Groups>, scope: Scope) -> Groups {
+  claim identical(result.entry_list(), groups_in(old totals, scope))
+  claim every other: Scope {
+    other == scope or identical(groups_in(totals, other), groups_in(old totals, other))
+  }
+
+  totals.swap_remove(scope) else Map()
+}
+
+fn rows(kind: Kind, summary: Summary, groups: Groups, parent: Record) -> List<Record> {
+  claim if succeeds {
+    every row in result { row.code == kind.code and row.store == parent.store }
+  }
+
+  claim if succeeds {
+    result.map(row => row.text) == rows_of(kind, summary.columns, groups.entry_list())
+  }
+
   // A plain total has its one row even if there's nothing to add up.
   if groups.is_empty() and summary.columns.all(column => column is :sum(_) | :constant(_)) {
-    groups[group_key(kind, summary, [], [])] = empty_group(summary, parent.line_number)
+    key = group_key(kind, summary, [], [])
+    zeros = empty_group(summary, parent.line_number).sums
+    proof missing_sums_are_zero(kind, summary.columns, key, zeros)
+    return [
+      Record(kind.code, with_sums(kind, summary, key, zeros), parent.line_number, parent.store),
+    ]
   }
 
   groups.map((key, group) => {
@@ -246,9 +301,17 @@ fn rows(kind: Kind, summary: Summary, take groups: Groups, parent: Record) -> Li
 
 fn with_sums(kind: Kind, summary: Summary, key: [u8], sums: [Amount]) -> List<u8> {
   claim lines.has_code(result, kind.code)
+  claim result == row_of(kind, summary.columns, key, sums)
 
   var text = lines.start(kind.code), next_sum = 0
   for field, column in summary.columns {
+    invariant next_sum == summed_fields(summary.columns[..field]).size
+    invariant text
+      == ['|']
+        + kind.code.value[..]
+        + ['|']
+        + range_list(0, field).flat_map(done => row_cell(summary.columns, key, sums, done) + ['|'])
+
     if column is :sum(_) {
       text.extend(amounts.format(sums[next_sum]))
       next_sum += 1

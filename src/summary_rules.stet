@@ -125,3 +125,71 @@ pub proof fn canceled_records_add_nothing(
   prove every inner in canceled..=at { enclosing(layout, records, inner, depth) == canceled }
   prove path_to(layout, records, at)[depth] == canceled
 }
+
+// A group's row is its key, with its sums filled in.
+spec fn row_of(kind: Kind, columns: [Column], key: [u8], sums: [Amount]) -> [u8] {
+  ['|']
+    + kind.code.value[..]
+    + ['|']
+    + range_list(0, columns.size).flat_map(field => row_cell(columns, key, sums, field) + ['|'])
+}
+
+spec fn row_cell(columns: [Column], key: [u8], sums: [Amount], field: Int) -> [u8] {
+  if columns.get(field) is not some(:sum(_)) { return lines.field_of(key, field) }
+  sum = sums.get(summed_fields(columns[..field]).size) else Amount(0)
+  amounts.format(sum).bytes
+}
+
+// There's a row for each group. A summary that groups by nothing has one even if it's all zeros.
+spec fn rows_of(kind: Kind, columns: [Column], groups: [MapEntry<List<u8>, Group>]) -> [List<u8>] {
+  if groups.is_empty() and every column in columns { column is :sum(_) | :constant(_) } {
+    return [row_of(kind, columns, key_of(kind, columns, [], []), [])]
+  }
+
+  groups.map(group => row_of(kind, columns, group.key, group.value.sums))
+}
+
+spec fn groups_in(totals: Map<Scope, Groups>, scope: Scope?) -> [MapEntry<List<u8>, Group>] {
+  if scope is some(known) and totals.get(known) is some(groups) { groups.entry_list() } else { [] }
+}
+
+// The scope whose groups go under the parent at this position.
+spec fn scope_under(
+  layout: Layout,
+  kind: Kind,
+  summary: Summary,
+  parent: Record,
+  at: Int,
+) -> Scope? {
+  if summary.source.value[0] == kind.code.value[0] { return :under(try Size.of(at)) }
+  if layout.belongs_to_stores(kind) { :store(try parent.store) } else { :extract }
+}
+
+// An outline has just a summary's rows, their parents, and any record that ends a parent.
+spec fn is_in_outline(layout: Layout, kind: Kind, record: Record) -> Bool {
+  record.code == kind.code
+    or kind.ancestors.last() == record.code
+    or depth_of(layout, record) < kind.ancestors.size
+}
+
+spec fn outline_of(layout: Layout, kind: Kind, records: [Record]) -> [List<u8>] {
+  records.filter(record => is_in_outline(layout, kind, record)).map(record => record.text)
+}
+
+// The outline of the first `size` records, with each parent followed by its own rows.
+spec fn outline_with_rows(
+  layout: Layout,
+  kind: Kind,
+  summary: Summary,
+  totals: Map<Scope, Groups>,
+  records: [Record],
+  size: Int,
+) -> [List<u8>] {
+  if not (0 < size <= records.size) { return [] }
+  last = records[size - 1]
+  earlier = outline_with_rows(layout, kind, summary, totals, records, size - 1)
+  if not is_in_outline(layout, kind, last) { return earlier }
+  if kind.ancestors.last() != last.code { return earlier + [last.text] }
+  groups = groups_in(totals, scope_under(layout, kind, summary, last, size - 1))
+  earlier + [last.text] + rows_of(kind, summary.columns, groups)
+}

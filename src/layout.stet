@@ -66,8 +66,16 @@ pub fn Layout.is_per_store(self, kind: Kind) -> Bool {
   kind.store_field is not none or kind.ancestors.any(code => @kinds[code].store_field is not none)
 }
 
-// Whether records of this kind are definitions, or are under one.
+// Whether records of this kind are definitions, or are at any depth under one.
+pub spec fn Layout.belongs_to_definitions(self, kind: Kind) -> Bool {
+  kind.key_field is not none or any code in kind.ancestors {
+    @kinds.get(code) is some(outer) and outer.key_field is not none
+  }
+}
+
 pub fn Layout.is_in_definition(self, kind: Kind) -> Bool {
+  claim result == @belongs_to_definitions(kind)
+
   kind.key_field is not none or kind.ancestors.any(code => @kinds[code].key_field is not none)
 }
 

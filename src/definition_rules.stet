@@ -1,6 +1,10 @@
 // Which definitions an extract has to have. Only claims use this.
 part of definitions
 
+pub spec fn plain_records(layout: Layout, records: [Record]) -> [Record] {
+  records.filter(record => layout.is_plain(record.code))
+}
+
 spec fn defined_name(layout: Layout, record: Record) -> Name? {
   kind = try layout.kinds.get(record.code)
   Name {

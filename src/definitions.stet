@@ -136,6 +136,14 @@ pub fn keep_needed(layout: Layout, take records: List<Record>) -> List<Record> {
     }
   }
 
+  claim if succeeds {
+    plain_records(layout, result) == plain_records(layout, given)
+  }
+
+  claim if succeeds {
+    every record in result { given.has(record) }
+  }
+
   // Whatever the result refers to, it defines exactly once.
   claim every name: Name {
     if succeeds and any record in result { refers_to(layout, record, name) } {
@@ -158,6 +166,7 @@ pub fn keep_needed(layout: Layout, take records: List<Record>) -> List<Record> {
   var kept = List<Record>()
   for at, record in take records {
     invariant kept == kept_of(layout, given, at, names)
+    invariant plain_records(layout, kept) == plain_records(layout, given[..at])
     invariant every name: Name {
       if any user in kept { refers_to(layout, user, name) } {
         names.has(name) and catalog.times_defined(name) == 1

@@ -3,6 +3,7 @@ import ./checker { Checker }
 import ./definitions
 import ./layout { Layout }
 import ./lines
+import ./proofs/lists
 import ./records { Record }
 import ./selection { Entry, Selection }
 import ./summaries
@@ -74,9 +75,34 @@ pub fn Extraction.add(edit self, line: [u8]) {
 }
 
 pub fn Extraction.finish(take self) -> List<Record> {
+  // Apart from summaries and definitions, the extract has just the records that were selected.
+  spec given = old @records
+  spec layout = old @layout
+  claim if succeeds {
+    definitions.plain_records(layout, result) == definitions.plain_records(layout, given)
+  }
+
+  claim if succeeds {
+    every record in result { layout.rebuilds(record.code) or given.has(record) }
+  }
+
+  // A register that's cut short is never extracted.
+  claim if succeeds { (old @checker).has_ended() }
+
   @checker.finish()
   @selection.finish()
 
   // Summaries come first, since they may need definitions too.
-  definitions.keep_needed(@layout, summaries.add_all(@layout, take @records))
+  summarized = summaries.add_all(@layout, take @records)
+  proof lists.narrower_filter(
+    summarized,
+    each => not layout.rebuilds(each.code),
+    each => layout.is_plain(each.code),
+  )
+  proof lists.narrower_filter(
+    given,
+    each => not layout.rebuilds(each.code),
+    each => layout.is_plain(each.code),
+  )
+  definitions.keep_needed(@layout, summarized)
 }

@@ -79,6 +79,16 @@ pub fn Layout.is_in_definition(self, kind: Kind) -> Bool {
   kind.key_field is not none or kind.ancestors.any(code => @kinds[code].key_field is not none)
 }
 
+// Whether records with this code are discarded and rebuilt.
+pub spec fn Layout.rebuilds(self, code: Code) -> Bool {
+  any _, kind in @kinds { kind.code == code and kind.summary is not none }
+}
+
+// Whether records with this code are neither summaries nor part of a definition.
+pub spec fn Layout.is_plain(self, code: Code) -> Bool {
+  not @rebuilds(code) and @kinds.get(code) is some(kind) and not @belongs_to_definitions(kind)
+}
+
 // Whether a record of `kind` ends the place where records of `earlier` may go under their parent.
 pub fn Layout.comes_after(self, kind: Kind, earlier: Kind) -> Bool {
   if kind.depth() != earlier.depth() { return kind.depth() < earlier.depth() }

@@ -4,6 +4,7 @@ part summary_rules, proofs/summaries
 import ./amounts { Amount }
 import ./layout { Column, FieldAt, Kind, Layout, Summary }
 import ./lines
+import ./proofs/lists
 import ./records { Record }
 
 // The records that are added up together: those under the record at this position, or else, for a
@@ -16,10 +17,22 @@ type Group { first_line: Int, sums: List<Amount> }
 
 // `records` mustn't have any of the register's own summaries.
 pub fn add_all(layout: Layout, take records: List<Record>) -> List<Record> {
+  // It adds only summaries, and leaves the other records as they are.
+  claim if succeeds {
+    without_summaries(layout, result) == without_summaries(layout, old records)
+  }
+
   for _, kind in layout.kinds {
+    invariant without_summaries(layout, records) == without_summaries(layout, old records)
+
     if kind.summary is some(summary) {
       totals = add_up(layout, kind, summary, records)
       records = with_rows(layout, kind, summary, totals, records)
+      proof lists.narrower_filter(
+        records,
+        each => each.code != kind.code,
+        each => not layout.rebuilds(each.code),
+      )
     }
   }
 

@@ -1,6 +1,10 @@
 // What the summaries have to be. Only claims use this.
 part of summaries
 
+pub spec fn without_summaries(layout: Layout, records: [Record]) -> [Record] {
+  records.filter(record => not layout.rebuilds(record.code))
+}
+
 spec fn depth_of(layout: Layout, record: Record) -> Int {
   if layout.kinds.get(record.code) is some(kind) { kind.ancestors.size } else { 0 }
 }

@@ -3,6 +3,7 @@ part proofs/writer
 
 import ./census
 import ./lines { Block, Code }
+import ./proofs/lists
 import ./records { Record }
 
 spec fn block_of(line: [u8]) -> Block { line.get(1) else 0 }
@@ -50,16 +51,16 @@ spec fn lines_with(file: [List<u8>], code: Code) -> Int {
 }
 
 // Whether this is a 9900 line about that code.
-spec fn lists(line: [u8], code: Code) -> Bool {
+spec fn is_count_of(line: [u8], code: Code) -> Bool {
   lines.has_code(line, census.count_code) and lines.has_code(line[5..], code)
 }
 
 // The census lists each code that a line has, once and with its exact count, and no other code.
 spec fn has_exact_counts(file: [List<u8>]) -> Bool {
   every code: Code {
-    file.count(line => lists(line, code)) == Int(lines_with(file, code) > 0)
+    file.count(line => is_count_of(line, code)) == Int(lines_with(file, code) > 0)
       and every line in file {
-        if lists(line, code) { lines.is_numbered(line[5..], code, lines_with(file, code)) }
+        if is_count_of(line, code) { lines.is_numbered(line[5..], code, lines_with(file, code)) }
       }
   }
 }
@@ -141,12 +142,12 @@ fn with_census(take body: List<List<u8>>) -> List<List<u8>> {
   texts = closing.map(line => line.text())
   prove every code: Code {
     lines_with(body + texts, code) == census.occurrences(codes, closing, code)
-      and (body + texts).count(line => lists(line, code))
+      and (body + texts).count(line => is_count_of(line, code))
         == closing.count(line => line is :count(listed, _) and listed == code)
   } by {
     text_has_same_counts(body, codes, texts, closing, code)
   }
 
-  proof just_the_tail_counts(body, texts, is_in_census)
+  proof lists.just_the_tail_counts(body, texts, is_in_census)
   body + texts
 }

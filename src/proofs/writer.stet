@@ -13,36 +13,21 @@ proof fn text_has_same_counts(
   require every at, line in body { lines.has_code(line, codes[at]) and codes[at].block() != '9' }
   require every at, line in texts { census.spells(line, closing[at]) }
   claim lines_with(body + texts, code) == census.occurrences(codes, closing, code)
-  claim (body + texts).count(line => lists(line, code))
+  claim (body + texts).count(line => is_count_of(line, code))
     == closing.count(line => line is :count(listed, _) and listed == code)
 
-  counts_match(body, codes, line => lines.has_code(line, code), each => each == code)
-  counts_match(texts, closing, line => lines.has_code(line, code), line => line.code() == code)
-  counts_match(
+  lists.counts_match(body, codes, line => lines.has_code(line, code), each => each == code)
+  lists.counts_match(
     texts,
     closing,
-    line => lists(line, code),
+    line => lines.has_code(line, code),
+    line => line.code() == code,
+  )
+  lists.counts_match(
+    texts,
+    closing,
+    line => is_count_of(line, code),
     line => line is :count(listed, _) and listed == code,
   )
-  count_range(body, line => lists(line, code))
-}
-
-proof fn counts_match<A: Exact, B: Exact>(
-  left: [A],
-  right: [B],
-  f: fn(A) -> Bool,
-  g: fn(B) -> Bool,
-) {
-  require left.size == right.size, every at, item in left { f(item) == g(right[at]) }
-  claim left.count(f) == right.count(g)
-
-  if left.size > 0 {
-    counts_match(left[..left.size - 1], right[..left.size - 1], f, g)
-  }
-}
-
-proof fn just_the_tail_counts<T: Exact>(head: [T], tail: [T], test: fn(T) -> Bool) {
-  require every item in head { not test(item) }
-  require every item in tail { test(item) }
-  claim (head + tail).count(test) == tail.size
+  count_range(body, line => is_count_of(line, code))
 }

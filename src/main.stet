@@ -31,6 +31,8 @@ type Extract { lines: List<List<u8>>, line_ending: Text }
 type OutputIsInput {}
 
 fn read_extract(options: Options) -> Extract {
+  claim never uses files except [files.read]
+
   if options.out is some(out) {
     if io.is_same_file(out.path(), options.register.path()) { fail OutputIsInput {} }
     if io.is_same_file(out.path(), options.layout.path()) { fail OutputIsInput {} }
@@ -56,6 +58,8 @@ fn peek_line_ending(edit input: io.Reader) -> Text {
 }
 
 fn write_extract(extract: Extract, out: Path?) {
+  claim if succeeds { io.save_or_print returned _ }
+
   io.save_or_print(
     out,
     add => for line in extract.lines {
@@ -70,6 +74,22 @@ fn report(exit_code: u8, message: Str) -> u8 {
 }
 
 fn main() -> u8 {
+  // The only file that's changed is the output, and not until the whole register is found sound.
+  claim never uses files except [files.read, io.save_or_print]
+  claim before io.save_or_print(_, _) { Extraction.finish returned _ and read_extract returned _ }
+
+  // A failure is never reported as a success.
+  claim if read_extract failed _ or io.save_or_print failed _ { result != 0 }
+
+  // The output isn't the register.
+  claim before io.save_or_print(some_out, _) {
+    if some_out is some(out) {
+      any cli.read<Options>(_, _, _, _, _) returned options {
+        io.is_same_file(out, options.register.path()) returned false
+      }
+    }
+  }
+
   options = cli.read<Options>("store-extract") catch e { return cli.report(e) }
 
   // Nothing is written until the whole register has been read and found sound.

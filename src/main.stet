@@ -29,6 +29,7 @@ Options is cli.Cli {
 
 type Extract { lines: List<List<u8>>, line_ending: Text }
 type OutputIsInput {}
+type PrintsToInput {}
 
 fn read_extract(options: Options) -> Extract {
   claim never uses files except [files.read]
@@ -36,6 +37,8 @@ fn read_extract(options: Options) -> Extract {
   if options.out is some(out) {
     if io.is_same_file(out.path(), options.register.path()) { fail OutputIsInput {} }
     if io.is_same_file(out.path(), options.layout.path()) { fail OutputIsInput {} }
+  } else if prints_to(options.register.path()) or prints_to(options.layout.path()) {
+    fail PrintsToInput {}
   }
 
   layout = layout_file.parse(io.read_text(options.layout.path()))
@@ -45,6 +48,12 @@ fn read_extract(options: Options) -> Extract {
   line_ending = peek_line_ending(edit input)
   input.each_line(line => extraction.add(line))
   Extract { lines: writer.write(extraction.finish()), line_ending }
+}
+
+// Whether standard output is this file, as after `>> FILE`. A terminal may be both read and
+// written.
+fn prints_to(path: Path) -> Bool {
+  io.is_same_file("/dev/stdout", path) and io.stat(path)?.kind == :file
 }
 
 // Returns how the first line ends, and leaves it unread.
@@ -99,6 +108,7 @@ fn main() -> u8 {
       UnknownStore(store) => report(1, "{options.register} has no store {lines.quoted(store.name)}")
       BadLayout(bad) => report(2, "{options.layout}:{bad.line_number}: {bad.message}")
       OutputIsInput(_) => report(2, "--out names one of the input files")
+      PrintsToInput(_) => report(2, "standard output is one of the input files")
       io.Error(reason) => report(2, "{reason}")
     }
   }

@@ -30,3 +30,10 @@ ln -s register link
 expect_exit 2 extract register --out link
 expect_exit 2 extract /dev/stdin --out register < register
 cmp register "$examples/december.txt"
+
+append_to() { extract register >> "$1"; }
+expect_exit 2 append_to register
+grep -q "standard output is one of the input files" err
+cmp register "$examples/december.txt"
+append_to appended
+cmp appended "$expected"

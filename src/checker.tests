@@ -51,6 +51,7 @@ const accepted = "0000 0001 C001 C100 C170"
 test "only blank lines or a signature may follow the census" {
   expect outcome(register + each("", "\n\n \n", "\nSBRCAAEPDR\u{1}\n|x")) == accepted
   expect outcome(register + "\n" + register) == "22: there's more after 9999"
+  expect outcome(register + "\n|C170|SBRCAAEPDR|") == "22: there's more after 9999"
 }
 
 test "a register that's cut short anywhere is refused" {
@@ -87,6 +88,25 @@ test "the register's own counts have to be right" {
   expect with_change("|9900|C170|", "|9900|C1|") == `14: "C1" isn't a record code`
   expect with_change("|C170|RICE|", "|C400|")
     == "21: the census counts 0 of C400, but the register has 1"
+}
+
+test "a census that counts more lines than the register has is refused" {
+  expect with_change("|9900|C170|1|", "|9900|C170|2|")
+    == "21: the census counts 2 of C170, but the register has 1"
+  longer = register.replace("|9900|9900|11|", "|9900|9900|12|\n|9900|C400|1|")
+  expect outcome(longer.replace("|9990|14|\n|9999|21|", "|9990|15|\n|9999|22|"))
+    == "22: the census counts 1 of C400, but the register has 0"
+}
+
+test "closers and the census have their own numbers of fields, even if counts are ignored" {
+  ignores_counts = each(false, true)
+  (line, message) = each(
+    ("|C990|4|", "7: C990 should have 1 field, but has 2"),
+    ("|9001|0|", "8: 9001 should have 1 field, but has 2"),
+    ("|9900|C170|1|", "14: 9900 should have 2 fields, but has 3"),
+  )
+
+  expect outcome(register.replace(line, "{line}x|"), ignores_counts) == message
 }
 
 test "wrong counts can be ignored" {

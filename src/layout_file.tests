@@ -38,11 +38,14 @@ test "mistakes in a record's line are refused" {
   expect refusal("record c100 has") == "2: c100 isn't four digits or capital letters"
   expect refusal("record C100 has\nrecord C100 has") == "3: C100 is declared twice"
   expect refusal("record C100 has A A") == "2: two fields are named A"
+  expect refusal("record C100 has VL_2") == "accepted"
   expect refusal("record C100 has A,") == "2: the field name A, may only have letters, digits and _"
   expect refusal("record C170 under C170 has")
     == "2: C170 has to be declared before what's under it"
   expect refusal("record C100 has\nrecord D170 under C100 has")
     == "3: D170 and C100 are in different blocks"
+  expect refusal("record D100 has\nrecord C170 under D100 has")
+    == "3: C170 and D100 are in different blocks"
 }
 
 test "the records that frame a register can't be declared" {
@@ -67,8 +70,22 @@ test "mistakes in definitions and references are refused" {
   expect refusal("refers NAME to 0200") == "2: 0200 isn't declared"
   expect refusal("refers NAME to 0200\nrecord 0200 has A") == "2: 0200 has no `defines` rule"
   expect refusal("{product}store A") == "4: 0200 is a definition, so it can't have a `store` rule"
+  expect refusal("{product}canceled when A is 02")
+    == "4: 0200 is a definition, so it can't have a `canceled` rule"
   expect refusal("{product}record 0210 under 0200 has A\n{each("defines", "store")} A")
     == "5: 0210 is under a definition, so it can only have `refers` rules"
+}
+
+test "stores and definitions don't nest, however many levels are between them" {
+  (rule, message) = each(
+    ("store", "6: C111 is already under a store's record"),
+    ("defines", "6: C111 is under a definition, so it can only have `refers` rules"),
+  )
+
+  between_them = "record C110 under C100 has"
+  expect refusal(
+    "record C100 has A\n{rule} A\n{between_them}\nrecord C111 under C110 has A\n{rule} A"
+  ) == message
 }
 
 test "a record of the whole chain can't refer to a store's own definition" {
@@ -113,6 +130,7 @@ fn summary_refusal(rest: Str) -> Text { refusal("{receipts}summarizes {rest}") }
 
 test "mistakes in a summary's columns are refused" {
   expect summary_refusal("C170 as RATE TAX") == "5: C190 needs one column for each of its fields"
+  expect summary_refusal("C170 as") == "5: C190 needs one column for each of its fields"
   expect summary_refusal("C170 as C190.A") == "5: C170 isn't under C190"
   expect summary_refusal(`C170 as "|"`) == "5: a field can't hold a |"
 

@@ -8,6 +8,11 @@ test "other lines have no code" {
   expect code_of(line) is none
 }
 
+test "a code has a pipe on each side" {
+  other = each(" ", "~")
+  expect code_of("{other}C170|1|") is none and code_of("|C170{other}1|") is none
+}
+
 test "fields are counted and found, including empty ones" {
   line = "|C170|1||9,90|"
   expect field_count(line) == 3 and field_count("|C170|") == 0

@@ -67,6 +67,23 @@ test "Latin-1 and CR LF are kept, however long the first line is" with scenarios
   })
 }
 
+test "a CR inside the first line doesn't change how lines end" with scenarios {
+  with_tool(() => {
+    odd = register.replace("Chain", "Ch\rain")
+    write_file("in", odd)
+    expect run_command(command) == CommandResult { stdout: odd }
+  })
+}
+
+test "a register that ends within its first line is refused" with scenarios {
+  with_tool(() => {
+    write_file("in", "")
+    expect run_command(command) == refused(1, "in:1: the register ends before its 9999")
+    write_file("in", "|0000|Chain|")
+    expect run_command(command) == refused(1, "in:2: the register ends before its 9999")
+  })
+}
+
 test "openers, closers and the census are rebuilt" with scenarios {
   with_tool(() => {
     stale = register.replace("|C001|0|", "|C001|1|").replace("|C990|3|", "|C990|7|")

@@ -34,6 +34,12 @@ test "a summary that's declared before its source goes before it" {
     == "C100|1 C110|all|3,00 C170|1 C170|2 C100|1 C110|all|0,00"
 }
 
+test "a summary never comes between a record and what's under it" {
+  layout = per_receipt + "\nrecord C171 under C170 has NOTE"
+  kept = "C010|1 C100|a C170|7|1 C171|x C170|7|2 C171|y"
+  expect extracted(layout, "{kept} C195|n", "1") == "{kept} C190|7,00|3,00 C195|n"
+}
+
 const in_another_block = sales + """
   record E010 has STORE
     store STORE

@@ -4,7 +4,7 @@ set -eu
 examples=$(cd "$(dirname "$0")/../examples" && pwd)
 expected=$examples/december-001-003.txt
 
-extract() { "$PROGRAM" --layout "$examples/chain.layout" --store 001 --store 003 "$@"; }
+extract() { "$PROGRAM" --layout layout --store 001 --store 003 "$@"; }
 
 expect_exit() {
   wanted=$1
@@ -15,6 +15,7 @@ expect_exit() {
 }
 
 cp "$examples/december.txt" register
+cp "$examples/chain.layout" layout
 extract register --out saved
 cmp saved "$expected"
 
@@ -31,9 +32,19 @@ expect_exit 2 extract register --out link
 expect_exit 2 extract /dev/stdin --out register < register
 cmp register "$examples/december.txt"
 
+ln register hard-link
+expect_exit 2 extract register --out hard-link
+
 append_to() { extract register >> "$1"; }
-expect_exit 2 append_to register
-grep -q "standard output is one of the input files" err
+for input in register layout; do
+  expect_exit 2 append_to $input
+  grep -q "standard output is one of the input files" err
+done
 cmp register "$examples/december.txt"
+cmp layout "$examples/chain.layout"
 append_to appended
 cmp appended "$expected"
+
+# A device, such as a terminal, may be both read and written. This one is just an empty register.
+from_and_to() { extract "$1" > "$1"; }
+expect_exit 1 from_and_to /dev/null

@@ -88,7 +88,6 @@ fn Catalog.add_record(edit self, layout: Layout, record: Record, owner: Size?) {
   references = layout.kinds[record.code].references
   for at, reference in references {
     invariant (old @names).keys().is_prefix_of(@names.keys()) and @part_of == old @part_of
-    invariant every other: Name { @times_defined(other) == (old self).times_defined(other) }
     invariant every user: Name? {
       every other: Name {
         @has_need(user, other)

@@ -23,8 +23,6 @@ pub fn add_all(layout: Layout, take records: List<Record>) -> List<Record> {
   }
 
   for _, kind in layout.kinds {
-    invariant without_summaries(layout, records) == without_summaries(layout, old records)
-
     if kind.summary is some(summary) {
       totals = add_up(layout, kind, summary, records)
       records = with_rows(layout, kind, summary, totals, records)

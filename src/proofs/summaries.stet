@@ -7,9 +7,6 @@ proof fn adding_rows(layout: Layout, kind: Kind, records: [Record], added: [Reco
     == records.filter(each => each.code != kind.code)
   claim outline_of(layout, kind, records + added)
     == outline_of(layout, kind, records) + added.map(row => row.text)
-
-  filter_all(added, each => is_in_outline(layout, kind, each))
-  filter_none(added, each => each.code != kind.code)
 }
 
 proof fn adding_record(layout: Layout, kind: Kind, records: [Record], record: Record) {
@@ -21,8 +18,4 @@ proof fn adding_record(layout: Layout, kind: Kind, records: [Record], record: Re
 proof fn missing_sums_are_zero(kind: Kind, columns: [Column], key: [u8], zeros: [Amount]) {
   require every sum in zeros { sum == 0 }
   claim row_of(kind, columns, key, zeros) == row_of(kind, columns, key, [])
-
-  prove every field in 0..columns.size {
-    row_cell(columns, key, zeros, field) == row_cell(columns, key, [], field)
-  }
 }

@@ -16,7 +16,6 @@ proof fn text_has_same_counts(
   claim (body + texts).count(line => is_count_of(line, code))
     == closing.count(line => line is :count(listed, _) and listed == code)
 
-  lists.counts_match(body, codes, line => lines.has_code(line, code), each => each == code)
   lists.counts_match(
     texts,
     closing,

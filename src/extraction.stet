@@ -86,7 +86,7 @@ pub fn Extraction.finish(take self) -> List<Record> {
     every record in result { layout.rebuilds(record.code) or given.has(record) }
   }
 
-  // A register that's cut short is never extracted.
+  // Nothing is extracted unless the checker reached the register's end.
   claim if succeeds { (old @checker).has_ended() }
 
   @checker.finish()

@@ -90,7 +90,7 @@ fn main() -> u8 {
   // A failure is never reported as a success.
   claim if read_extract failed _ or io.save_or_print failed _ { result != 0 }
 
-  // The output isn't the register.
+  // An --out file is only saved once it's known not to be the register.
   claim before io.save_or_print(some_out, _) {
     if some_out is some(out) {
       any cli.read<Options>(_, _, _, _, _) returned options {

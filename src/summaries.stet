@@ -38,47 +38,15 @@ pub fn add_all(layout: Layout, take records: List<Record>) -> List<Record> {
 }
 
 fn add_up(layout: Layout, kind: Kind, summary: Summary, records: [Record]) -> Map<Scope, Groups> {
-  // There's a group just if something adds to it, and its sums are exact. Nothing void adds to any.
-  claim every group: GroupName {
-    if succeeds {
-      has_group(result, group)
-        == any at in 0..records.size { adds_to(layout, kind, summary, records, at, group) }
-    }
-  }
-
-  claim every group: GroupName {
-    every which: Size {
-      if succeeds {
-        sum_in(result, group, which)
-          == range_list(0, records.size)
-            .sum(at => if adds_to(layout, kind, summary, records, at, group) {
-              addend(summary, records[at], which)
-            } else {
-              0
-            })
-      }
-    }
+  claim if succeeds {
+    are_exact_totals(layout, kind, summary, records, records.size, result)
   }
 
   var totals = Map<Scope, Groups>()
   var path = List<Size>()  // The positions of the latest record and those that it's under.
   for at, record in records {
     invariant every depth, outer in path { outer == enclosing(layout, records, at - 1, depth) }
-    invariant every group: GroupName {
-      has_group(totals, group)
-        == any done in 0..at { adds_to(layout, kind, summary, records, done, group) }
-    }
-
-    invariant every group: GroupName {
-      every which: Size {
-        sum_in(totals, group, which)
-          == range_list(0, at).sum(done => if adds_to(layout, kind, summary, records, done, group) {
-            addend(summary, records[done], which)
-          } else {
-            0
-          })
-      }
-    }
+    invariant are_exact_totals(layout, kind, summary, records, at, totals)
 
     record_depth = layout.kinds[record.code].depth()
     if record_depth > path.size {
@@ -244,6 +212,7 @@ fn with_rows(
       is_taken or identical(groups_in(totals, scope), groups_in(old totals, scope))
     }
 
+    // A new parent always ends the last one's place, so no rows are overwritten below.
     is_parent = kind.ancestors.last() == record.code
     if not waiting.is_empty()
         and (is_parent or layout.comes_after(layout.kinds[record.code], kind)) {

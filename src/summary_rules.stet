@@ -69,6 +69,8 @@ spec fn key_of(kind: Kind, columns: [Column], records: [Record], path: [Int]) ->
     + columns.flat_map(column => cell(records, path, column) + ['|'])
 }
 
+data GroupName { scope: Scope, key: List<u8> }
+
 // Whether the record at `at` has to be added to this group of this scope.
 spec fn adds_to(
   layout: Layout,
@@ -85,8 +87,6 @@ spec fn adds_to(
     and scope_of(layout, kind, record, path) == group.scope
     and key_of(kind, summary.columns, records, path) == group.key
 }
-
-data GroupName { scope: Scope, key: List<u8> }
 
 spec fn summed_fields(columns: [Column]) -> [Size] {
   columns.filter_map(column => if column is :sum(field) { field } else { none })
@@ -107,6 +107,27 @@ spec fn sum_in(totals: Map<Scope, Groups>, group: GroupName, which: Int) -> Int 
   groups = totals.get(group.scope) else return 0
   found = groups.get(group.key) else return 0
   if found.sums.get(which) is some(sum) { sum.units } else { 0 }
+}
+
+// There's a group just if one of the first `size` records adds to it, and its sums are exact.
+spec fn are_exact_totals(
+  layout: Layout,
+  kind: Kind,
+  summary: Summary,
+  records: [Record],
+  size: Int,
+  totals: Map<Scope, Groups>,
+) -> Bool {
+  0 <= size <= records.size and every group: GroupName {
+    has_group(totals, group)
+        == (any at in 0..size { adds_to(layout, kind, summary, records, at, group) })
+      and every which: Size {
+        sum_in(totals, group, which) == range_list(0, size).sum(at => {
+          is_added = adds_to(layout, kind, summary, records, at, group)
+          if is_added { addend(summary, records[at], which) } else { 0 }
+        })
+      }
+  }
 }
 
 // Whatever follows a canceled record adds to no sum, until the register is back at that level.

@@ -90,11 +90,14 @@ fn main() -> u8 {
   // A failure is never reported as a success.
   claim if read_extract failed _ or io.save_or_print failed _ { result != 0 }
 
-  // An --out file is only saved once it's known not to be the register.
-  claim before io.save_or_print(some_out, _) {
-    if some_out is some(out) {
-      any cli.read<Options>(_, _, _, _, _) returned options {
-        io.is_same_file(out, options.register.path()) returned false
+  // The extract goes where --out says, once that's known not to be the register.
+  claim before io.save_or_print(destination, _) {
+    any cli.read<Options>(_, _, _, _, _) returned options {
+      if options.out is some(out) {
+        destination == out.path()
+          and io.is_same_file(out.path(), options.register.path()) returned false
+      } else {
+        destination is none
       }
     }
   }

@@ -12,6 +12,10 @@ pub fn write(take records: List<Record>) -> List<List<u8>> {
 
   // Every record is written unchanged and in order, and nothing is added but the frame.
   claim result.filter(is_content) == (old records).map(record => record.text).filter(is_content)
+  claim every block: Block {
+    openers_in(result, block)
+      == (old records).count(record => record.code == Code([block, '0', '0', '1']))
+  }
 
   // The blocks' totals and the census are true of these very lines.
   claim every at, line in result { is_in_census(line) or is_framed_at(result, at) }
@@ -27,6 +31,11 @@ fn is_writable(code: Code) -> Bool {
 fn in_blocks(take records: List<Record>) -> List<List<u8>> {
   proved require every record in records { is_writable(record.code) }
   claim result.filter(is_content) == (old records).map(record => record.text).filter(is_content)
+  claim every block: Block {
+    openers_in(result, block)
+      == (old records).count(record => record.code == Code([block, '0', '0', '1']))
+  }
+
   claim every at, line in result { has_block_total(result[..at], line) }
   claim every at in 1..result.size {
     may_precede(result[at - 1], block_of(result[at]), is_closer(result[at]))
@@ -39,6 +48,11 @@ fn in_blocks(take records: List<Record>) -> List<List<u8>> {
   for at, record in take records {
     invariant body.filter(is_content)
       == (old records)[..at].map(each => each.text).filter(is_content)
+    invariant every other: Block {
+      openers_in(body, other)
+        == (old records)[..at].count(each => each.code == Code([other, '0', '0', '1']))
+    }
+
     invariant every done, line in body { has_block_total(body[..done], line) }
     invariant every done in 1..body.size {
       may_precede(body[done - 1], block_of(body[done]), is_closer(body[done]))

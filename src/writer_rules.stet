@@ -14,6 +14,10 @@ spec fn is_content(line: [u8]) -> Bool {
   not (is_opener(line) or is_closer(line) or is_in_census(line))
 }
 
+spec fn openers_in(file: [List<u8>], block: Block) -> Int {
+  file.count(line => is_opener(line) and block_of(line) == block and not is_in_census(line))
+}
+
 // How many lines at the end are in this block.
 spec fn last_run(file: [List<u8>], block: Block) -> Int {
   last = file.last() else return 0

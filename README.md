@@ -15,7 +15,7 @@ pipe, such as /dev/stdin.
 | Exit code | Meaning |
 |-|-|
 | 1 | The register is damaged, or lacks a chosen store. Nothing is written. |
-| 2 | The options or the layout are wrong, or a file can't be read. Nothing is written. |
+| 2 | The options or the layout are wrong, the output is one of the inputs, or a file can't be read. Nothing is written. |
 | 3 | The extract couldn't be written. |
 
 The register is read once, and only the extract and the shared definitions are held in memory. Two
@@ -54,17 +54,30 @@ A summary covers the sources that are under its own parent. If it's in a differe
 source, it covers its store's records, or all the chosen stores' if it belongs to no store.
 
 ## What's proved, and what's tested
-Proved for every input:
-- Given the codes of the extract's other lines, the census lists each code once with its exact
-  count, including the census's own lines, and its two totals are right.
-- Given which definitions the records and the other definitions refer to, the search finds all that
-  are needed, directly or indirectly, and no others.
-- Adding amounts to a group's sums is exact, and is refused only if a sum wouldn't fit.
+Each stage is proved for every input, in the runs where it doesn't refuse or panic.
 
-Checked on every run: each reference in the extract has exactly one definition in the register.
+| Stage | Proved | Where the proof stops |
+|-|-|-|
+| Stores | The selection is every record of the chosen stores and of the whole chain, unchanged and in order, and none of another store. Later stages add only summaries and the frame, and drop only definitions and what's under them. | Splitting the file into lines, and telling where the register ends, are only tested. |
+| Sums | Each sum is the exact sum of its group's sources. A source adds nothing if it, or a record that it's under at any depth, has a canceling status, matched byte for byte. Every other source is added once. | Reading and printing an amount are only tested, and the claims take both as right. |
+| Summaries | Given those sums, each parent has a row for each of its own groups, with the sums in their columns, and no other rows but a plain total's zeros. | Only tested: that every summary is rebuilt from its sums, the order of its rows and their place among their siblings, and that a row has its key's text in each of its other columns. |
+| Definitions | Just the definitions that are needed, directly or indirectly, are kept, each with all that's under it. Whatever the kept records refer to, they define exactly once. It only refuses a needed definition that's missing or repeated. | A record under a definition is taken to belong to the latest one. That the summaries are there first, to have their needs met, is only tested. |
+| Counts | Among the finished lines, the census lists each code once with its exact count, including its own lines. 9990 and 9999 are right. Each block ends in one closer that counts its lines, and each opener says whether its block is empty. | Printing those lines with their endings is only tested. So is that a block never comes in two pieces. |
+| Files | The only file that the program changes is the one that `--out` names, and only after it has read the register without a fault and found that they're different files. If reading or writing fails, the exit code isn't 0. | Only tested: that a save is whole or absent, that `--out` isn't the layout, and that standard output isn't an input. |
 
-Only tested: reading layouts, registers and amounts; choosing the stores' records; finding the
-references and keeping the definitions' lines; grouping, and leaving canceled receipts out of the
-sums; block totals; passing the right codes to the census and printing it; and saving. Whole
-extracts are compared with a plain model on generated registers, and with a second model on one of a
-million lines. Saving is tried with simulated kills, power cuts and disk failures.
+The rules that the claims use are in src/selection.stet, src/extraction.stet, src/layout.stet and
+src/*_rules.stet. `stet prove --list-claims` lists the claims.
+
+Every proof takes the layout as it was read. Reading it is only tested, and so is refusing one whose
+stores or definitions nest, or whose summaries are made from definitions. So are the checks on a
+register's frame, nesting, fields and counts, that every chosen store is there, and that a sound
+register is accepted.
+
+Checked on every run, by a panic: no record that's selected or added up skips a level of nesting, none
+of the register's own summaries is still there when they're rebuilt, and none of its closers or
+census lines reaches the writer.
+
+Whole extracts are compared with a plain model on generated registers, which have canceled receipts
+and items, near-miss statuses, and records two levels under a receipt or a definition. A second model
+checks a register of a million lines. Saving is tried with simulated kills, power cuts and disk
+failures.

@@ -58,7 +58,7 @@ Each stage is proved for every input, in the runs where it doesn't refuse or pan
 
 | Stage | Proved | Where the proof stops |
 |-|-|-|
-| Stores | The selection is every record of the chosen stores and of the whole chain, unchanged and in order, and none of another store. Later stages add only summaries and the frame, and drop only definitions and what's under them. | Splitting the file into lines, and telling where the register ends, are only tested. |
+| Stores | Apart from the old summaries, the selection is every record of the chosen stores and of the whole chain, unchanged and in order, and none of another store. Later stages add only summaries and the frame, and drop only definitions and what's under them. | Reading the options, splitting the file into lines, telling where the register ends and handing the result to the writer are only tested. |
 | Sums | Each sum is the exact sum of its group's sources. A source adds nothing if it, or a record that it's under at any depth, has a canceling status, matched byte for byte. Every other source is added once. | Reading and printing an amount are only tested, and the claims take both as right. |
 | Summaries | Given those sums, each parent has a row for each of its own groups, with the sums in their columns, and no other rows but a plain total's zeros. | Only tested: that every summary is rebuilt from its sums, the order of its rows and their place among their siblings, and that a row has its key's text in each of its other columns. |
 | Definitions | Just the definitions that are needed, directly or indirectly, are kept, each with all that's under it. Whatever the kept records refer to, they define exactly once. It only refuses a needed definition that's missing or repeated. | A record under a definition is taken to belong to the latest one. That the summaries are there first, to have their needs met, is only tested. |

@@ -102,6 +102,16 @@ test "a bad register leaves the output as it was" with scenarios {
   })
 }
 
+test "a second register isn't taken for part of the first one's signature" with scenarios {
+  with_tool(() => {
+    signature = concat(["SBRCAAEPDR", [u8(0x30), 0x82, '\n', 0xff, 0]])
+    write_file("in", concat([register, signature]))
+    expect run_command(command) == CommandResult { stdout: register }
+    write_file("in", concat([register, signature, register]))
+    expect run_command(command) == refused(1, "in:21: there's more after 9999")
+  })
+}
+
 test "the output can't replace an input" with scenarios {
   with_tool(() => {
     expect run_command("{command} -o {each("in", "./in", "layout")}")

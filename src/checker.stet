@@ -42,8 +42,10 @@ pub spec fn is_closer_or_census(line: [u8]) -> Bool {
 pub fn Checker.check(edit self, layout: Layout, line: [u8]) -> Code? {
   claim if succeeds and result is some(code) { lines.has_code(line, code) }
 
-  // No record is passed over.
-  claim if succeeds and result is none { (old self).has_ended() or is_closer_or_census(line) }
+  // No record is passed over, wherever it is.
+  claim if succeeds and result is none {
+    if (old self).has_ended() { not lines.holds_record(line) } else { is_closer_or_census(line) }
+  }
 
   @line_number += 1
   if @stage is :finished | :in_signature {

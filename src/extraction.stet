@@ -53,7 +53,11 @@ pub fn Extraction.add(edit self, line: [u8]) {
   spec earlier = old @selection.seen
   claim if succeeds {
     if @selection.seen == earlier {
-      (old @checker).has_ended() or checker.is_closer_or_census(line)
+      if (old @checker).has_ended() {
+        not lines.holds_record(line)
+      } else {
+        checker.is_closer_or_census(line)
+      }
     } else {
       any code, kind in @layout.kinds {
         lines.has_code(line, code) and @selection.seen == earlier + [Entry { kind, text: line }]

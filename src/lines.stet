@@ -32,8 +32,20 @@ pub spec fn has_code(line: [u8], code: Code) -> Bool {
     and code == Code([line[1], line[2], line[3], line[4]])
 }
 
-// Returns none unless the line starts with a code between pipes, and ends with a pipe.
+// A record starts with a code between pipes, and ends with a pipe.
+pub spec fn is_record(line: [u8]) -> Bool {
+  line is ['|', _, _, _, _, '|', ..]
+    and line[line.size - 1] == '|'
+    and every byte in line[1..5] { byte is '0'..='9' | 'A'..='Z' }
+}
+
+// Whether a line is a record, or has one joined on to its end.
+pub spec fn holds_record(line: [u8]) -> Bool {
+  any at in 0..line.size { is_record(line[at..]) }
+}
+
 pub fn code_of(line: [u8]) -> Code? {
+  claim (result is not none) == is_record(line)
   claim if result is some(code) { has_code(line, code) }
 
   if line.size < 6 or line[0] != '|' or line[5] != '|' or not line.ends_with("|") { return none }

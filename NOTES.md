@@ -30,4 +30,4 @@
 - The census lists codes in the order that they first appear.
 - The extract's lines end as the register's first line does, with CR LF or LF. A byte-order mark is dropped.
 - Standard output can't be the register's or the layout's file, as after `>> register`. A terminal or another device may be both read and written. With `> register`, the shell empties the file before the program starts.
-- Blank lines or a digital signature after 9999 are dropped, since the signature wouldn't fit the extract. Anything else there is refused.
+- Blank lines or a digital signature after 9999 are dropped, since the signature wouldn't fit the extract. Anything else there is refused, and so is a record in or after the signature, as when signed registers are joined.

@@ -119,10 +119,16 @@ fn Checker.stage_after(self, code: Code) -> Stage {
 }
 
 // A signature is for the whole register, so it's skipped. Anything else might be records that would
-// be missed, as when two registers have been joined.
+// be missed, as when two registers have been joined. A signature needn't end with a line break, so
+// a record that follows one may start anywhere in a line.
 fn Checker.check_trailer(edit self, line: [u8]) {
+  claim if succeeds { not lines.holds_record(line) }
+
   if line.starts_with(signature_start) { @stage = :in_signature }
   if @stage is :finished and not line.trim().is_empty() { fail @error("there's more after 9999") }
+  for at in 0..line.size {
+    if lines.code_of(line[at..]) is not none { fail @error("there's more after 9999") }
+  }
 }
 
 fn Checker.check_census_line(edit self, code: Code, line: [u8]) {

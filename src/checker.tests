@@ -54,6 +54,13 @@ test "only blank lines or a signature may follow the census" {
   expect outcome(register + "\n|C170|SBRCAAEPDR|") == "22: there's more after 9999"
 }
 
+test "a signature may hold pipes, but no record" {
+  signed = register + "\nSBRCAAEPDR"
+  expect outcome(signed + each("|", "||||||", "|c170|", "|C170|RICE", "\n|C17|")) == accepted
+  expect outcome(signed + each("|C170|RICE|", "x|9999|21|")) == "22: there's more after 9999"
+  expect outcome(signed + "\n|C400|\nx") == "23: there's more after 9999"
+}
+
 test "a register that's cut short anywhere is refused" {
   size = each(0..register.size)
   expect outcome(register[..size], ignores_counts: each(false, true)) != accepted

@@ -148,3 +148,14 @@ test "the example in README.md" with scenarios {
       == CommandResult { stdout: example_register.utf8_lossy() }
   })
 }
+
+test "a status with an accent cancels a receipt in a Latin-1 register" with scenarios {
+  layout = example_layout.replace("is 02 03", "is NÃO")
+  status = concat(["|N", [u8(0xc3)], "O|1002|"])
+  with_tool(() => {
+    write_file("layout", layout)
+    write_file("in", example_register.replace("|02|1002|", status))
+    expect run_command("in -l layout -s 001 -s 003 -o out") == CommandResult {}
+    expect read_file_bytes("out") == example_extract.replace("|02|1002|", status)
+  })
+}

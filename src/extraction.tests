@@ -1,5 +1,5 @@
 // Compares whole extracts with a slow, plain model that's written from SPEC.md and README.md.
-import ./helpers { extracted }
+import ./helpers { Encoding, extracted }
 import ./layout_file
 import ./writer
 
@@ -16,7 +16,7 @@ const layout_text = """
     refers UNIT to 0190
   record C100 has STORE STATUS
     store STORE
-    canceled when STATUS is 02 03
+    canceled when STATUS is 02 03 NÃO
   record C170 under C100 has PRODUCT STATUS RATE TAX
     refers PRODUCT to 0200
     canceled when STATUS is 03
@@ -36,11 +36,13 @@ const layout_text = """
 // Stores, products, units and rates share a few names, so that they often meet.
 type Id = Int where 0 <= it <= 3
 
-// 03 cancels a receipt or an item, and 02 only a receipt. The others are near misses.
+// 03 cancels a receipt or an item, and 02 and NÃO only a receipt. The others are near misses.
 table Status | text: Str {
   regular    | "00"
   canceled   | "02"
   voided     | "03"
+  accented   | "NÃO"
+  misspelled | "NÂO"
   longer     | "021"
   shorter    | "0"
   blank      | ""
@@ -66,7 +68,7 @@ fn rate_rows(code: Str, items: [Item]) -> List<Text> {
 
 fn counted_items(receipts: [Receipt]) -> List<Item> {
   receipts
-    .filter(receipt => receipt.status is not :canceled | :voided)
+    .filter(receipt => receipt.status is not :canceled | :voided | :accented)
     .flat_map(receipt => receipt.items)
     .filter(item => item.status is not :voided)
 }
@@ -148,18 +150,23 @@ fn model_extract(month: Month, stores: [Id]) -> List<Text> {
   register(month, stores, products, units)
 }
 
-fn real_extract(input: [Text], stores: [Id]) -> List<Text> {
+fn real_extract(input: [Text], stores: [Id], encoding: Encoding = :utf8) -> List<Text> {
   names = stores.map(store => copy "{store}".bytes)
   var extraction = Extraction(layout_file.parse(layout_text), names, ignores_counts: false)
-  for line in input { extraction.add(line) }
-  writer.write(extraction.finish()).map(line => line.utf8_lossy())
+  for line in input { extraction.add(encoding.encode(line)) }
+  writer.write(extraction.finish()).map(line => encoding.decode(line))
 }
 
-test "the extract matches the model's" (month: Month, first: Id, others: List<Id>) {
+test "the extract matches the model's" (
+  month: Month,
+  first: Id,
+  others: List<Id>,
+  encoding: Encoding,
+) {
   chosen = [first] + others
   input = register(month, everything, everything, everything)
   expected = model_extract(month, everything.filter(store => chosen.has(store)))
-  expect real_extract(input, chosen) == expected
+  expect real_extract(input, chosen, encoding) == expected
 }
 
 test "an extract is a sound register, from which one store comes out the same" (

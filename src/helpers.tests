@@ -36,3 +36,14 @@ pub fn extracted(layout: Str, records: Str, stores: Str) -> Text {
     .map(record => record.text[1..record.text.size - 1].utf8_lossy())
     .join(" ")
 }
+
+// A register may be in either encoding.
+pub type Encoding = utf8 | latin1
+
+pub fn Encoding.encode(self, text: Str) -> List<u8> {
+  if self is :utf8 { copy text.bytes } else { text.char_list().map(char => u8(Int(char))) }
+}
+
+pub fn Encoding.decode(self, bytes: [u8]) -> Text {
+  if self is :utf8 { bytes.utf8_lossy() } else { Text.from_latin1(bytes) }
+}

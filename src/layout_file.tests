@@ -1,3 +1,5 @@
+import ./helpers { Encoding }
+
 const header = "record 0000 has NAME\n"
 
 fn code(text: Str) -> Code { Code.read(text) else panic("that's a code") }
@@ -159,4 +161,19 @@ test "a `canceled` rule that would never match is refused" {
     == "3: write the values with only spaces between them, as in `is 02 03`"
   expect summary_refusal("C170 as RATE\ncanceled when A is 02")
     == "5: C190 is a summary, so its other rules can only be `refers`"
+}
+
+test "a status cancels just if it's the layout's text, whichever the register's encoding" {
+  encoding = each(Encoding.all)
+  var statuses = List<Text>()
+  for number in 0xa1..=0xff { statuses.push("A{Char(u8(number))}") }
+
+  // Ā is U+0100, the first character that Latin-1 lacks.
+  for value in statuses + ["AĀ"] {
+    kind = parse(header + "record C100 has A\ncanceled when A is {value}").kinds[code("C100")]
+    expect kind.is_canceled("|C100|{value}|")
+    for status in statuses + ["A", "A?", "A\u{0}"] {
+      expect kind.is_canceled(encoding.encode("|C100|{status}|")) == (status == value)
+    }
+  }
 }

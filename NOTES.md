@@ -25,7 +25,7 @@
 - A definition that's missing or given twice is an error only if the extract needs it.
 - Definitions don't nest, nor do stores. A record that belongs to no store can't refer to a store's own definition.
 - Every line has to match the layout's codes, nesting and number of fields, even in a store that wasn't chosen. A record that should name a store and doesn't is refused.
-- Stores, keys and statuses are compared byte for byte, so store `1` isn't `001`. A layout is in UTF-8, and its text isn't converted to the register's encoding.
+- Stores, keys and statuses are compared byte for byte, so store `1` isn't `001`. A layout is in UTF-8. Its canceling statuses match in UTF-8 or in Latin-1, but a summary's fixed text is always written in UTF-8.
 - A block that's left with no records stays, and its opener says 1 in place of 0.
 - The census lists codes in the order that they first appear.
 - The extract's lines end as the register's first line does, with CR LF or LF. A byte-order mark is dropped.

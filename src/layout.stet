@@ -16,8 +16,9 @@ pub data Kind {
 // A field that holds the key of a definition.
 pub data Reference { field: Size, target: Code }
 
-// A record is canceled if this field has one of these values.
-pub data Cancellation { field: Size, values: List<Text> }
+// A record is canceled if this field has one of these values. Each of the layout's statuses is here
+// in every encoding that a register may have.
+pub data Cancellation { field: Size, values: List<List<u8>> }
 
 // How to rebuild a kind's records from those of `source`. There's a column for each field.
 pub data Summary { source: Code, columns: List<Column> }
@@ -42,7 +43,7 @@ pub fn Kind.path(self) -> List<Code> { @ancestors + [@code] }
 // Whether the record's status is, byte for byte, one of those that cancel it.
 pub spec fn Kind.marks_canceled(self, line: [u8]) -> Bool {
   @cancellation is some(rule)
-    and any value in rule.values { value.bytes == lines.field_of(line, rule.field) }
+    and any value in rule.values { value == lines.field_of(line, rule.field) }
 }
 
 pub fn Kind.is_canceled(self, line: [u8]) -> Bool {
@@ -50,7 +51,7 @@ pub fn Kind.is_canceled(self, line: [u8]) -> Bool {
 
   cancellation = @cancellation else return false
   status = lines.field(line, cancellation.field)
-  cancellation.values.any(value => value.bytes == status)
+  cancellation.values.any(value => value == status)
 }
 
 // Whether records of this kind name a store, or are at any depth under one that does.

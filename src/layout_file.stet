@@ -110,11 +110,13 @@ fn apply_rule(edit layout: Layout, code: Code, rule: Statement) {
       target: read_code(rule, target),
     })
     ["canceled", "when", field, "is", _, ..] => {
-      cancellation = Cancellation { field: find_field(rule, kind, field), values: rule.words[4..] }
-      if cancellation.values.any(value => value.has(',') or value.has('"') or value.has('|')) {
+      index = find_field(rule, kind, field)
+      values = rule.words[4..]
+      if values.any(value => value.has(',') or value.has('"') or value.has('|')) {
         fail rule.error("write the values with only spaces between them, as in `is 02 03`")
       }
 
+      cancellation = Cancellation { field: index, values: values.flat_map(lines.spellings) }
       set_once(edit kind.cancellation, cancellation, rule)
     }
     else => fail rule.error("expected {rule_forms.join(", or ")}")

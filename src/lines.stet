@@ -79,6 +79,14 @@ pub fn field(line: [u8], index: Size) -> [u8] {
   line.split('|').get(index + 2) else panic("a line's fields are counted when it's read")
 }
 
+// Returns the bytes that a register may have for this text: its UTF-8, and any Latin-1.
+pub fn spellings(text: Str) -> List<List<u8>> {
+  var found: List<List<u8>> = [copy text.bytes], latin1 = List<u8>()
+  for char in text.chars { latin1.push(u8.of(Int(char)) else return found) }
+  found.push_unique(latin1)
+  found
+}
+
 // Returns a field's text for a message, reading it as Latin-1 unless it's UTF-8.
 pub fn quoted(bytes: [u8]) -> Text {
   if bytes.utf8() is some(text) { return "\"{text}\"" }

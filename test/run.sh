@@ -45,6 +45,10 @@ cmp layout "$examples/chain.layout"
 append_to appended
 cmp appended "$expected"
 
+append_all_to() { extract register >> "$1" 2>&1; }
+expect_exit 2 append_all_to register
+cmp register "$examples/december.txt"
+
 # A device, such as a terminal, may be both read and written. This one is just an empty register.
 from_and_to() { extract "$1" > "$1"; }
 expect_exit 1 from_and_to /dev/null

@@ -45,6 +45,17 @@ cmp layout "$examples/chain.layout"
 append_to appended
 cmp appended "$expected"
 
+# Whichever stream leads to an input, and however the run would have ended, no input changes.
+for input in register link hard-link layout; do
+  for streams in ">> $input" "2>> $input" ">> $input 2>&1" "2<> $input"; do
+    for options in "" "--store 404" "--out register" "--out /dev/stderr" "--out nowhere/saved"; do
+      eval "extract register $options $streams" > out 2> err || true
+      cmp register "$examples/december.txt" && cmp layout "$examples/chain.layout" ||
+        { echo "an input was changed by: extract register $options $streams"; exit 1; }
+    done
+  done
+done
+
 append_all_to() { extract register >> "$1" 2>&1; }
 expect_exit 2 append_all_to register
 cmp register "$examples/december.txt"

@@ -29,5 +29,5 @@
 - A block that's left with no records stays, and its opener says 1 in place of 0.
 - The census lists codes in the order that they first appear.
 - The extract's lines end as the register's first line does, with CR LF or LF. A byte-order mark is dropped.
-- Standard output can't be the register's or the layout's file, as after `>> register`. A terminal or another device may be both read and written. With `> register`, the shell empties the file before the program starts.
+- Standard output can't be the register's or the layout's file, as after `>> register`. Nor can standard error, and then the exit code is 2 with no message, since one would damage the file. But a mistake in the options is reported before the files are known. A terminal or another device may be both read and written. With `> register`, the shell empties the file before the program starts.
 - Blank lines or a digital signature after 9999 are dropped, since the signature wouldn't fit the extract. Anything else there is refused, and so is a record in or after the signature, as when signed registers are joined.

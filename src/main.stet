@@ -27,6 +27,8 @@ Options is cli.Cli {
   out as "-o --out FILE"
 }
 
+fn Options.inputs(self) -> List<Path> { [@register.path(), @layout.path()] }
+
 type Extract { lines: List<List<u8>>, line_ending: Text }
 type OutputIsInput {}
 type PrintsToInput {}
@@ -37,7 +39,7 @@ fn read_extract(options: Options) -> Extract {
   if options.out is some(out) {
     if io.is_same_file(out.path(), options.register.path()) { fail OutputIsInput {} }
     if io.is_same_file(out.path(), options.layout.path()) { fail OutputIsInput {} }
-  } else if prints_to(options.register.path()) or prints_to(options.layout.path()) {
+  } else if options.inputs().any(input => leads_to("/dev/stdout", input)) {
     fail PrintsToInput {}
   }
 
@@ -50,10 +52,10 @@ fn read_extract(options: Options) -> Extract {
   Extract { lines: writer.write(extraction.finish()), line_ending }
 }
 
-// Whether standard output is this file, as after `>> FILE`. A terminal may be both read and
+// Whether a standard stream is this file, as after `>> FILE`. A terminal may be both read and
 // written.
-fn prints_to(path: Path) -> Bool {
-  io.is_same_file("/dev/stdout", path) and io.stat(path)?.kind == :file
+fn leads_to(stream: Path, path: Path) -> Bool {
+  io.is_same_file(stream, path) and io.stat(path)?.kind == :file
 }
 
 // Returns how the first line ends, and leaves it unread.
@@ -103,6 +105,10 @@ fn main() -> u8 {
   }
 
   options = cli.read<Options>("store-extract") catch e { return cli.report(e) }
+
+  // Even a message would damage an input, so there's none. If an input can't be looked at, that's
+  // reported below.
+  if options.inputs().any(input => leads_to("/dev/stderr", input) catch _ { false }) { return 2 }
 
   // Nothing is written until the whole register has been read and found sound.
   extract = read_extract(options) catch e {

@@ -63,7 +63,7 @@ Each stage is proved for every input, in the runs where it doesn't refuse or pan
 | Summaries | Given those sums, each parent has a row for each of its own groups, with the sums in their columns, and no other rows but a plain total's zeros. | Only tested: that every summary is rebuilt from its sums, the order of its rows and their place among their siblings, and that a row has its key's text in each of its other columns. |
 | Definitions | Just the definitions that are needed, directly or indirectly, are kept, each with all that's under it. Whatever the kept records refer to, they define exactly once. It only refuses a needed definition that's missing or repeated. | A record under a definition is taken to belong to the latest one. That the summaries are there first, to have their needs met, is only tested. |
 | Counts | Among the finished lines, the census lists each code once with its exact count, including its own lines. 9990 and 9999 are right. Each block ends in one closer that counts its lines, and each opener says whether its block is empty. | Printing those lines with their endings is only tested. So is that a block never comes in two pieces. |
-| Files | The only file that the program changes is the one that `--out` names, and only after it has read the register without a fault and found that they're different files. If reading or writing fails, the exit code isn't 0. | Only tested: that a save is whole or absent, that `--out` isn't the layout, and that standard output isn't an input. |
+| Files | The only file that the program changes is the one that `--out` names, and only after it has read the register without a fault and found that they're different files. Unless it only prints help, it exits with 0 only if the extract was written. | Only tested: that a save is whole or absent, that `--out` isn't the layout, and that standard output isn't an input. |
 
 The rules that the claims use are in src/selection.stet, src/extraction.stet, src/layout.stet and
 src/*_rules.stet. `stet prove --list-claims` lists the claims.

@@ -91,6 +91,7 @@ fn main() -> u8 {
 
   // A failure is never reported as a success.
   claim if read_extract failed _ or io.save_or_print failed _ { result != 0 }
+  claim if result == 0 { write_extract returned _ or cli.report called }
 
   // The extract goes where --out says, once that's known not to be the register.
   claim before io.save_or_print(destination, _) {

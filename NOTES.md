@@ -4,7 +4,12 @@
 - **Which file format?** SPEC.md doesn't name one. The program takes the frame of Brazil's SPED files (0000, blocks from X001 to X990, and the census in block 9), and leaves every other record to the layout. No real register or official validator was at hand to try it on.
 - **What does a layout look like?** SPEC.md doesn't say, so it's a small format of our own, which README.md describes.
 - **What becomes of records that belong to no store,** such as the accountant's? They're copied as they are. So if one holds a total for the whole chain, and the layout doesn't call it a summary, the auditor sees the chain's figure.
-- **Should a register whose own counts are wrong be extracted?** It may have lost lines, and an extract with fresh counts would hide that. So it's refused, unless the user passes `--ignore-counts`.
+- **Should a register whose own counts are wrong be extracted?** It may have lost lines, and an extract with fresh counts would hide that. So it's refused, unless the user passes `--ignore-counts`. Then, if a store's own line was lost, its receipts pass for those of the store above.
+- **Should a layout that cancels the wrong things be noticed?** Every word after `is` counts as a status. So `is '02'` and `is 02;03` cancel nothing, and `is not 00` cancels the regular receipts, all without warning. Statuses could be limited to letters and digits, or the layout could list the regular ones too, so that any other is refused.
+- **Should a store's name be matched loosely?** Receipts under `003 `, with a space, are another store's. If `003` is named anywhere else, its extract lacks them without warning. The alternative is to refuse a store that a master list, such as the 0140 records, doesn't have.
+- **What if a summary has nowhere to go?** If a store has sales but no E010, it gets no E110 rows, while E200 still counts those sales. The alternative is to refuse the register. And if that parent is there but canceled, it still gets its rows.
+- **Should the user name the register's encoding?** It isn't known today. So with a Latin-1 register, a summary's fixed text such as `"Operação"` comes out in UTF-8, and `--store São` finds no store unless it's typed in Latin-1. An `--encoding` option would settle both.
+- **Should `--out` replace a file that exists?** It does, unless that's an input. But a pipe hides where it comes from, so `cat register | store-extract /dev/stdin ... --out register` replaces the register with its extract, against rule 6. The alternative is to ask for `--force`.
 
 ## Rules that must always hold
 1. The extract has every record of the chosen stores, unchanged and in order, and no record of another store.

@@ -15,7 +15,7 @@ pipe, such as /dev/stdin.
 | Exit code | Meaning |
 |-|-|
 | 1 | The register is damaged, or lacks a chosen store. Nothing is written. |
-| 2 | The options or the layout are wrong, the output is one of the inputs, or a file can't be read. Nothing is written. |
+| 2 | The options or the layout are wrong, the output or standard error is one of the inputs, or a file can't be read. Nothing is written. |
 | 3 | The extract couldn't be written. |
 
 The register is read once, and only the extract and the shared definitions are held in memory. Two
@@ -58,12 +58,12 @@ Each stage is proved for every input, in the runs where it doesn't refuse or pan
 
 | Stage | Proved | Where the proof stops |
 |-|-|-|
-| Stores | Apart from the old summaries, the selection is every record of the chosen stores and of the whole chain, unchanged and in order, and none of another store. Later stages add only summaries and the frame, and drop only definitions and what's under them. | Reading the options, splitting the file into lines, telling where the register ends and handing the result to the writer are only tested. |
-| Sums | Each sum is the exact sum of its group's sources. A source adds nothing if it, or a record that it's under at any depth, has a canceling status, matched byte for byte. Every other source is added once. | Reading and printing an amount are only tested, and the claims take both as right. |
-| Summaries | Given those sums, each parent has a row for each of its own groups, with the sums in their columns, and no other rows but a plain total's zeros. | Only tested: that every summary is rebuilt from its sums, the order of its rows and their place among their siblings, and that a row has its key's text in each of its other columns. |
+| Stores | Apart from the old summaries, the selection is every record of the chosen stores and of the whole chain, unchanged and in order, and none of another store. Later stages add only summaries and the frame, and drop only definitions and what's under them. No record after 9999 is passed over, even in a signature. | Reading the options, splitting the file into lines and handing the result to the writer are only tested. |
+| Sums | Each sum is the exact sum of its group's sources. A source adds nothing if it, or a record that it's under at any depth, has a canceling status, matched byte for byte. Every other source is added once. | Reading and printing an amount are only tested, and the claims take both as right. So is matching a status in both UTF-8 and Latin-1. |
+| Summaries | Given those sums, each parent has a row for each of its own groups, with the sums in their columns, and no other rows but a plain total's zeros. | Only tested: that every summary is rebuilt from its sums, the order of its rows and their place among their siblings, and that a row has its key's text in each of its other columns. Sums whose parent isn't in the register get no row. |
 | Definitions | Just the definitions that are needed, directly or indirectly, are kept, each with all that's under it. Whatever the kept records refer to, they define exactly once. It only refuses a needed definition that's missing or repeated. | A record under a definition is taken to belong to the latest one. That the summaries are there first, to have their needs met, is only tested. |
 | Counts | Among the finished lines, the census lists each code once with its exact count, including its own lines. 9990 and 9999 are right. Each block ends in one closer that counts its lines, and each opener says whether its block is empty. | Printing those lines with their endings is only tested. So is that a block never comes in two pieces. |
-| Files | The only file that the program changes is the one that `--out` names, and only after it has read the register without a fault and found that they're different files. Unless it only prints help, it exits with 0 only if the extract was written. | Only tested: that a save is whole or absent, that `--out` isn't the layout, and that standard output isn't an input. |
+| Files | Apart from what it prints, the only file that the program changes is the one that `--out` names, and only after it has read the register without a fault and found that they're different files. Unless it only prints help, it exits with 0 only if the extract was written. | Only tested: that a save is whole or absent, that `--out` isn't the layout, and that standard output and standard error aren't inputs. |
 
 The rules that the claims use are in src/selection.stet, src/extraction.stet, src/layout.stet and
 src/*_rules.stet. `stet prove --list-claims` lists the claims.
@@ -78,6 +78,6 @@ of the register's own summaries is still there when they're rebuilt, and none of
 census lines reaches the writer.
 
 Whole extracts are compared with a plain model on generated registers, which have canceled receipts
-and items, near-miss statuses, and records two levels under a receipt or a definition. A second model
-checks a register of a million lines. Saving is tried with simulated kills, power cuts and disk
-failures.
+and items, near-miss statuses, either encoding, and records two levels under a receipt or a
+definition. A second model checks a register of a million lines. Saving is tried with simulated
+kills, power cuts and disk failures.

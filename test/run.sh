@@ -32,6 +32,12 @@ expect_exit 2 extract register --out link
 expect_exit 2 extract /dev/stdin --out register < register
 cmp register "$examples/december.txt"
 
+# A pipe doesn't say which file it comes from.
+piped() { cat register | extract /dev/stdin "$@"; }
+expect_exit 2 piped --out register
+grep -q exists err
+cmp register "$examples/december.txt"
+
 ln register hard-link
 expect_exit 2 extract register --out hard-link
 

@@ -41,6 +41,63 @@ cmp register "$examples/december.txt"
 ln register hard-link
 expect_exit 2 extract register --out hard-link
 
+# These are the ways to hand an input over without naming its file.
+mkfifo named-pipe
+with_inputs() {
+  register=$1 layout=$2
+  shift 2
+  "$PROGRAM" "$register" --layout "$layout" --store 001 --store 003 "$@"
+}
+piped_layout() { cat layout | with_inputs register /dev/stdin "$@"; }
+both_piped() { cat register | { cat layout | with_inputs /dev/fd/3 /dev/stdin "$@"; } 3<&0; }
+through_named_pipe() {
+  cat register > named-pipe &
+  status=0
+  with_inputs named-pipe layout "$@" || status=$?
+  kill $! 2> /dev/null || true
+  wait
+  return $status
+}
+
+# Then no file is replaced, by whichever name. A new file, a device or a stream takes the extract.
+for handed_over in piped piped_layout both_piped through_named_pipe; do
+  for output in register ./register link hard-link layout saved; do
+    expect_exit 2 $handed_over --out $output
+    grep -q exists err
+    cmp register "$examples/december.txt"
+    cmp layout "$examples/chain.layout"
+  done
+
+  $handed_over --out new
+  cmp new "$expected"
+  rm new
+  $handed_over --out /dev/null
+  $handed_over --out /dev/stdout > printed
+  cmp printed "$expected"
+  $handed_over --out /dev/stderr 2> printed
+  cmp printed "$expected"
+done
+
+# It's still the register's own name if standard output leads there too.
+piped_to_both() { piped --out register >> register; }
+expect_exit 2 piped_to_both
+cmp register "$examples/december.txt"
+
+# The register's file may only appear while the pipe is being read. The blank lines overfill the
+# pipe, so by then the program has begun to read.
+saved_on_the_way() {
+  { cat register; yes "" | head -n 2000000; cp register late; } | extract /dev/stdin --out late
+}
+expect_exit 2 saved_on_the_way
+cmp late register
+
+# With ordinary files, even on standard input, an earlier output is replaced.
+for input in register link /dev/stdin; do
+  echo earlier > saved
+  extract $input --out saved < register
+  cmp saved "$expected"
+done
+
 append_to() { extract register >> "$1"; }
 for input in register layout; do
   expect_exit 2 append_to $input

@@ -9,7 +9,6 @@
 - **Should a store's name be matched loosely?** Receipts under `003 `, with a space, are another store's. If `003` is named anywhere else, its extract lacks them without warning. The alternative is to refuse a store that a master list, such as the 0140 records, doesn't have.
 - **What if a summary has nowhere to go?** If a store has sales but no E010, it gets no E110 rows, while E200 still counts those sales. The alternative is to refuse the register. And if that parent is there but canceled, it still gets its rows.
 - **Should the user name the register's encoding?** It isn't known today. So with a Latin-1 register, a summary's fixed text such as `"Operação"` comes out in UTF-8, and `--store São` finds no store unless it's typed in Latin-1. An `--encoding` option would settle both.
-- **Should `--out` replace a file that exists?** It does, unless that's an input. But a pipe hides where it comes from, so `cat register | store-extract /dev/stdin ... --out register` replaces the register with its extract, against rule 6. The alternative is to ask for `--force`.
 
 ## Rules that must always hold
 1. The extract has every record of the chosen stores, unchanged and in order, and no record of another store.
@@ -17,7 +16,7 @@
 3. Every summary is the exact sum of the extract's own records.
 4. A canceled receipt stays listed, but adds nothing to any sum.
 5. The closing census counts every line exactly, including its own.
-6. A run that fails leaves no extract that looks complete, and no run changes the register.
+6. A run that fails leaves no extract that looks complete, and no run changes the register. `--out` never replaces it, however it was handed over.
 
 ## Other rules
 - A canceled receipt keeps its items, so the extract has their definitions too. Its amounts aren't read.
@@ -35,4 +34,5 @@
 - The census lists codes in the order that they first appear.
 - The extract's lines end as the register's first line does, with CR LF or LF. A byte-order mark is dropped.
 - Standard output can't be the register's or the layout's file, as after `>> register`. Nor can standard error, and then the exit code is 2 with no message, since one would damage the file. But a mistake in the options is reported before the files are known. A terminal or another device may be both read and written. With `> register`, the shell empties the file before the program starts.
+- There's no `--force`. An input that's a terminal or another device counts as piped. With a piped input, `--out` may still be /dev/stdout, /dev/stderr, /dev/fd/1 or /dev/fd/2, wherever the shell has pointed them.
 - Blank lines or a digital signature after 9999 are dropped, since the signature wouldn't fit the extract. Anything else there is refused, and so is a record in or after the signature, as when signed registers are joined.

@@ -9,13 +9,15 @@ Build it with `stet build`, which writes tmp/main. Then:
     tmp/main examples/december.txt --layout examples/chain.layout --store 001 --store 003
 
 That prints what's in examples/december-001-003.txt. `--out FILE` saves it instead, whole or not at
-all. `--ignore-counts` accepts a register whose own line counts are wrong. The register may be a
-pipe, such as /dev/stdin.
+all. `--ignore-counts` accepts a register whose own line counts are wrong.
+
+The register or the layout may be a pipe, such as /dev/stdin. A pipe doesn't say which file it comes
+from, so then `--out` has to be a new file or a device. Otherwise it replaces any file but an input.
 
 | Exit code | Meaning |
 |-|-|
 | 1 | The register is damaged, or lacks a chosen store. Nothing is written. |
-| 2 | The options or the layout are wrong, the output or standard error is one of the inputs, or a file can't be read. Nothing is written. |
+| 2 | The options or the layout are wrong, the output or standard error is one of the inputs, `--out` exists and an input is piped, or a file can't be read. Nothing is written. |
 | 3 | The extract couldn't be written. |
 
 The register is read once, and only the extract and the shared definitions are held in memory. Two
@@ -63,7 +65,7 @@ Each stage is proved for every input, in the runs where it doesn't refuse or pan
 | Summaries | Given those sums, each parent has a row for each of its own groups, with the sums in their columns, and no other rows but a plain total's zeros. | Only tested: that every summary is rebuilt from its sums, the order of its rows and their place among their siblings, and that a row has its key's text in each of its other columns. Sums whose parent isn't in the register get no row. |
 | Definitions | Just the definitions that are needed, directly or indirectly, are kept, each with all that's under it. Whatever the kept records refer to, they define exactly once. It only refuses a needed definition that's missing or repeated. | A record under a definition is taken to belong to the latest one. That the summaries are there first, to have their needs met, is only tested. |
 | Counts | Among the finished lines, the census lists each code once with its exact count, including its own lines. 9990 and 9999 are right. Each block ends in one closer that counts its lines, and each opener says whether its block is empty. | Printing those lines with their endings is only tested. So is that a block never comes in two pieces. |
-| Files | Apart from what it prints, the only file that the program changes is the one that `--out` names, and only after it has read the register without a fault and found that they're different files. Unless it only prints help, it exits with 0 only if the extract was written. | Only tested: that a save is whole or absent, that `--out` isn't the layout, and that standard output and standard error aren't inputs. |
+| Files | Apart from what it prints, the only file that the program changes is the one that `--out` names, and only after it has read the register without a fault and found that they're different files. Unless it only prints help, it exits with 0 only if the extract was written. | Only tested: that a save is whole or absent, that `--out` isn't the layout, that it replaces no file when an input is piped, and that standard output and standard error aren't inputs. |
 
 The rules that the claims use are in src/selection.stet, src/extraction.stet, src/layout.stet and
 src/*_rules.stet. `stet prove --list-claims` lists the claims.

@@ -31,12 +31,15 @@ fn Options.inputs(self) -> List<Path> { [@register.path(), @layout.path()] }
 
 type Extract { lines: List<List<u8>>, line_ending: Text }
 type OutputIsInput {}
+type OutputMayBeInput {}
 type PrintsToInput {}
 
 fn read_extract(options: Options) -> Extract {
   claim never uses files except [files.read]
 
+  has_piped_input = options.inputs().any(input => is_piped(input))
   if options.out is some(out) {
+    if has_piped_input and replaces_file(out.path()) { fail OutputMayBeInput {} }
     if io.is_same_file(out.path(), options.register.path()) { fail OutputIsInput {} }
     if io.is_same_file(out.path(), options.layout.path()) { fail OutputIsInput {} }
   } else if options.inputs().any(input => leads_to("/dev/stdout", input)) {
@@ -49,7 +52,26 @@ fn read_extract(options: Options) -> Extract {
   var input = io.reader(options.register.path())
   line_ending = peek_line_ending(edit input)
   input.each_line(line => extraction.add(line))
-  Extract { lines: writer.write(extraction.finish()), line_ending }
+  extract = Extract { lines: writer.write(extraction.finish()), line_ending }
+
+  // Whatever fed the pipe may have made the file since, as `tee FILE` does.
+  if has_piped_input and options.out is some(out) and replaces_file(out.path()) {
+    fail OutputMayBeInput {}
+  }
+
+  extract
+}
+
+// A pipe or a device doesn't say which file its bytes come from.
+fn is_piped(input: Path) -> Bool {
+  io.stat(input) is some(stat) and stat.kind is not :file | :folder
+}
+
+// These are written in order and never replaced, even if the shell has pointed them at a file.
+const stream_names: List<Text> = ["/dev/stdout", "/dev/stderr", "/dev/fd/1", "/dev/fd/2"]
+
+fn replaces_file(out: Path) -> Bool {
+  not stream_names.has(out.display()) and io.stat(out)?.kind == :file
 }
 
 // Whether a standard stream is this file, as after `>> FILE`. A terminal may be both read and
@@ -118,6 +140,7 @@ fn main() -> u8 {
       UnknownStore(store) => report(1, "{options.register} has no store {lines.quoted(store.name)}")
       BadLayout(bad) => report(2, "{options.layout}:{bad.line_number}: {bad.message}")
       OutputIsInput(_) => report(2, "--out names one of the input files")
+      OutputMayBeInput(_) => report(2, "--out names a file that exists, and may be the piped input")
       PrintsToInput(_) => report(2, "standard output is one of the input files")
       io.Error(reason) => report(2, "{reason}")
     }

@@ -159,3 +159,14 @@ test "a status with an accent cancels a receipt in a Latin-1 register" with scen
     expect read_file_bytes("out") == example_extract.replace("|02|1002|", status)
   })
 }
+
+test "a layout whose statuses would cancel the wrong receipts is refused" with scenarios {
+  statuses = each("'02'", "02;03", "02-05", "not 00", "<> 00")
+  with_tool(() => {
+    write_file("layout", example_layout.replace("is 02 03", "is {statuses}"))
+    write_file("in", example_register)
+    ran = run_command("in -l layout -s 001")
+    expect ran.exit_code == 2 and ran.stdout == ""
+    expect ran.stderr.starts_with("store-extract: layout:23: ")
+  })
+}

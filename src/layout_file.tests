@@ -163,6 +163,42 @@ test "a `canceled` rule that would never match is refused" {
     == "5: C190 is a summary, so its other rules can only be `refers`"
 }
 
+// Whether this is a letter or a digit, for the characters that these tests try.
+fn is_alphanumeric(char: Char) -> Bool {
+  char is '0'..='9' | 'A'..='Z' | 'a'..='z' | 'ª' | 'µ' | 'º' | 'À'..='Ö' | 'Ø'..='ö' | 'ø'..='ſ'
+}
+
+// The `canceled` rule is on line 3.
+fn status_refusal(statuses: Str) -> Text {
+  refusal("record C100 has A\ncanceled when A is {statuses}")
+}
+
+test "a status is accepted just if it has only letters and digits" {
+  (start, end) =
+    each(("", ""), ("", "02"), ("02", "03"), ("02", ""), ("02 ", " 03"), ("02 03 ", ""))
+
+  // These are Latin-1, the Latin letters that follow it, and Unicode's spaces, dashes and quotes.
+  for (first, last) in [(0, 0x17f), (0x2000, 0x206f)] {
+    for number in first..=last {
+      char = Char.of(u32(number)) else panic("that's a character")
+      if char is ' ' | '\t' | '\n' | '\u{c}' | '\r' | '#' { continue }  // These end a word.
+      answer = status_refusal("{start}{char}{end}")
+      expect answer.starts_with(if is_alphanumeric(char) { "accepted" } else { "3: " })
+    }
+  }
+}
+
+test "an accent may be typed as a character of its own, after its letter" {
+  expect status_refusal("NA\u{303}O") == "accepted"
+  expect status_refusal("0\u{303}2").starts_with("3: ")
+}
+
+test "`not` isn't a status, wherever it is and whatever its capitals" {
+  word = "{each("n", "N")}{each("o", "O")}{each("t", "T")}"
+  expect status_refusal(each("{word}", "{word} 00", "02 {word} 00", "02 {word}")).starts_with("3: ")
+  expect status_refusal("{word}A k{word} {word}00 no") == "accepted"
+}
+
 test "a status cancels just if it's the layout's text, whichever the register's encoding" {
   encoding = each(Encoding.all)
   var statuses = List<Text>()

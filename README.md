@@ -40,7 +40,7 @@ comment. See [examples/chain.layout](examples/chain.layout).
 | `store FIELD` | This record, and all that's under it, belongs to the store that the field names. |
 | `defines FIELD` | This is a definition with that key. It's kept, with all that's under it, only if it's needed. If it's under a store's record, it serves only that store. |
 | `refers FIELD to 0200` | Unless it's empty, the field is the key of a 0200 that this record needs. |
-| `canceled when FIELD is 02 03` | With one of these values, the record and all that's under it add nothing to any sum. |
+| `canceled when FIELD is 02 03` | With one of these values, the record and all that's under it add nothing to any sum. Every word after `is` is a status. A status has only letters, accented ones too, and digits, and can't be `not` in any mix of capitals. |
 | `summarizes C170 as COLUMN...` | These records are discarded, and rebuilt from the extract's C170 records, with a row for each group. |
 
 A summary has one column for each of its fields:

@@ -1,5 +1,6 @@
 // Reads a layout, and refuses one that the rest of the program couldn't follow. README.md describes
 // the format.
+import unicode
 import ./layout { Cancellation, Column, FieldAt, Kind, Layout, Reference, Summary }
 import ./lines { Code }
 
@@ -112,14 +113,25 @@ fn apply_rule(edit layout: Layout, code: Code, rule: Statement) {
     ["canceled", "when", field, "is", _, ..] => {
       index = find_field(rule, kind, field)
       values = rule.words[4..]
-      if values.any(value => value.has(',') or value.has('"') or value.has('|')) {
-        fail rule.error("write the values with only spaces between them, as in `is 02 03`")
-      }
-
+      for value in values { check_status(rule, value) }
       cancellation = Cancellation { field: index, values: values.flat_map(lines.spellings) }
       set_once(edit kind.cancellation, cancellation, rule)
     }
     else => fail rule.error("expected {rule_forms.join(", or ")}")
+  }
+}
+
+// Any other word is likely meant as a list, a range or a negation, and would cancel the wrong
+// records.
+fn check_status(rule: Statement, word: Str) {
+  if word.equals_no_case_ascii("not") {
+    fail rule.error("`{word}` can't be a status, so list those that cancel, as in `is 02 03`")
+  }
+
+  if not unicode.nfc(word).char_list().all(char => unicode.is_letter(char) or char.is_digit()) {
+    fail rule.error(
+      "a status has only letters and digits, with spaces between statuses, as in `is 02 03`"
+    )
   }
 }
 

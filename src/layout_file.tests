@@ -158,7 +158,7 @@ test "a summary that couldn't be rebuilt is refused" {
 test "a `canceled` rule that would never match is refused" {
   expect refusal("record C100 has A\ncanceled when A is").starts_with("3: expected `store FIELD`")
   expect refusal("record C100 has A\ncanceled when A is {each("02, 03", `"02"`, "02|03")}")
-    == "3: write the values with only spaces between them, as in `is 02 03`"
+    == "3: a status has only letters and digits, with spaces between statuses, as in `is 02 03`"
   expect summary_refusal("C170 as RATE\ncanceled when A is 02")
     == "5: C190 is a summary, so its other rules can only be `refers`"
 }
@@ -205,7 +205,7 @@ test "a status cancels just if it's the layout's text, whichever the register's 
   for number in 0xa1..=0xff { statuses.push("A{Char(u8(number))}") }
 
   // Ā is U+0100, the first character that Latin-1 lacks.
-  for value in statuses + ["AĀ"] {
+  for value in statuses.filter(status => status.char_list().all(is_alphanumeric)) + ["AĀ"] {
     kind = parse(header + "record C100 has A\ncanceled when A is {value}").kinds[code("C100")]
     expect kind.is_canceled("|C100|{value}|")
     for status in statuses + ["A", "A?", "A\u{0}"] {

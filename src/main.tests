@@ -170,3 +170,26 @@ test "a layout whose statuses would cancel the wrong receipts is refused" with s
     expect ran.stderr.starts_with("store-extract: layout:23: ")
   })
 }
+
+test "receipts under a padded store name aren't left out in silence" with scenarios {
+  with_tool(() => {
+    write_file("layout", example_layout)
+    write_file("in", example_register.replace("|C010|003|", "|C010|003 |"))
+    expect run_command("in -l layout -s 003 {each("", "--ignore-counts", "-o out")}") == refused(
+      1,
+      `in:39: store "003 " wasn't chosen, but differs from "003" only by spaces or tabs at the ends`,
+    )
+    expect read_file("out") is none
+  })
+}
+
+test "both spellings of a store may be chosen, and are then two stores" with scenarios {
+  padded =
+    example_register.replace("|C010|003|", "|C010|003 |").replace("|E010|003|", "|E010|003 |")
+  with_tool(() => {
+    write_file("layout", example_layout)
+    write_file("in", padded)
+    expect run_command("in -l layout -s 001 -s 002 -s 003 -s '003 '")
+      == CommandResult { stdout: padded.utf8_lossy() }
+  })
+}

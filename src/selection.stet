@@ -51,6 +51,14 @@ spec fn stands_for(owner: Owner, chosen: Set<List<u8>>, store: List<u8>?) -> Boo
   }
 }
 
+const padding = ascii_set(" \t")
+
+// Whether this store wasn't chosen, though a person would take its name for a chosen one's.
+spec fn is_near_miss(chosen: Set<List<u8>>, name: [u8]) -> Bool {
+  not chosen.has(name)
+    and any other in chosen.keys() { other.trim_chars(padding) == name.trim_chars(padding) }
+}
+
 pub type Selection {
   pub readonly chosen: Set<List<u8>>,
   found: Set<Size> = Set(),
@@ -60,6 +68,12 @@ pub type Selection {
   claim every depth, owner in @open_owners { stands_for(owner, @chosen, store_at(@seen, depth)) }
   claim is_nested(@seen)
   claim if @seen.last() is some(last) { @open_owners.size == last.depth() + 1 }
+  // No record is left out just because its store's name is padded differently.
+  claim every entry in @seen {
+    if entry.kind.store_field is some(index) {
+      not is_near_miss(@chosen, lines.field_of(entry.text, index))
+    }
+  }
 
 pub fn Selection.new(chosen: [List<u8>]) -> Selection { Selection { chosen: Set.of(chosen) } }
 

@@ -33,3 +33,49 @@ test "a record that names no store is refused, since it may be a chosen store's"
     ..,
   }
 }
+
+// A store's name is a stem, with any padding at each end.
+table Stem   | text: Str {
+  with_zeros | "003"
+  number     | "3"
+  two_words  | "0 03"
+}
+
+table End | text: Str {
+  nothing | ""
+  space   | " "
+  tab     | "\t"
+  both    | " \t "
+}
+
+data Name { start: End, stem: Stem, end: End }
+
+fn Name.text(self) -> Text { "{@start.text}{@stem.text}{@end.text}" }
+
+// Returns the line that's refused, if a register has a C010 for each of these stores.
+fn refused_line(stores: [Text], chosen: [Text]) -> Int? {
+  kind = Kind { code: lines.header_code, fields: ["STORE"], store_field: 0 }
+  var selection = Selection(chosen.map(name => copy name.bytes))
+  for at, store in stores {
+    _ = selection.owner_of(kind, "|C010|{store}|", at + 1) catch e { return e.line_number }
+  }
+
+  none
+}
+
+test "the first store that's a chosen one but for its padding is refused, and no other" (
+  stores: List<Name>,
+  chosen: List<Name>,
+) {
+  first = stores.find_where(store => {
+    not chosen.has(store) and chosen.any(name => name.stem == store.stem)
+  })
+
+  expect refused_line(stores.map(name => name.text()), chosen.map(name => name.text()))
+    == first.map(at => at + 1)
+}
+
+test "only spaces and tabs are padding" {
+  other = each("\r", "\u{b}", "\u{c}", "\u{a0}", "\u{0}", "0", "_")
+  expect refused_line(["003{other}", "{other}003", " 003{other} "], ["003"]) is none
+}

@@ -5,7 +5,6 @@
 - **What does a layout look like?** SPEC.md doesn't say, so it's a small format of our own, which README.md describes.
 - **What becomes of records that belong to no store,** such as the accountant's? They're copied as they are. So if one holds a total for the whole chain, and the layout doesn't call it a summary, the auditor sees the chain's figure.
 - **Should a register whose own counts are wrong be extracted?** It may have lost lines, and an extract with fresh counts would hide that. So it's refused, unless the user passes `--ignore-counts`. Then, if a store's own line was lost, its receipts pass for those of the store above.
-- **Should a store's name be matched loosely?** Receipts under `003 `, with a space, are another store's. If `003` is named anywhere else, its extract lacks them without warning. The alternative is to refuse a store that a master list, such as the 0140 records, doesn't have.
 - **What if a summary has nowhere to go?** If a store has sales but no E010, it gets no E110 rows, while E200 still counts those sales. The alternative is to refuse the register. And if that parent is there but canceled, it still gets its rows.
 - **Should the user name the register's encoding?** It isn't known today. So with a Latin-1 register, a summary's fixed text such as `"Operação"` comes out in UTF-8, and `--store São` finds no store unless it's typed in Latin-1. An `--encoding` option would settle both.
 

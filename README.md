@@ -11,12 +11,15 @@ Build it with `stet build`, which writes tmp/main. Then:
 That prints what's in examples/december-001-003.txt. `--out FILE` saves it instead, whole or not at
 all. `--ignore-counts` accepts a register whose own line counts are wrong.
 
+`--store` is matched byte for byte, so `3` isn't `003`. If the register has both `003` and `003 `,
+choosing just one is refused, even with `--ignore-counts`. Choose both to get them as two stores.
+
 The register or the layout may be a pipe, such as /dev/stdin. A pipe doesn't say which file it comes
 from, so then `--out` has to be a new file or a device. Otherwise it replaces any file but an input.
 
 | Exit code | Meaning |
 |-|-|
-| 1 | The register is damaged, or lacks a chosen store. Nothing is written. |
+| 1 | The register is damaged, lacks a chosen store, or has another store whose name differs from a chosen one's only by spaces or tabs at the ends. Nothing is written. |
 | 2 | The options or the layout are wrong, the output or standard error is one of the inputs, `--out` exists and an input is piped, or a file can't be read. Nothing is written. |
 | 3 | The extract couldn't be written. |
 

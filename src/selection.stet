@@ -61,10 +61,14 @@ spec fn is_near_miss(chosen: Set<List<u8>>, name: [u8]) -> Bool {
 
 pub type Selection {
   pub readonly chosen: Set<List<u8>>,
+  unpadded: Set<List<u8>>,  // The chosen names, without their padding.
   found: Set<Size> = Set(),
   open_owners: List<Owner> = [],  // From the block's opener down to the latest record.
   pub readonly seen: ProofOnly<List<Entry>> = proof_only([]),
 }
+  claim every name: List<u8> {
+    @unpadded.has(name) == any other in @chosen.keys() { other.trim_chars(padding) == name }
+  }
   claim every depth, owner in @open_owners { stands_for(owner, @chosen, store_at(@seen, depth)) }
   claim is_nested(@seen)
   claim if @seen.last() is some(last) { @open_owners.size == last.depth() + 1 }
@@ -75,13 +79,22 @@ pub type Selection {
     }
   }
 
-pub fn Selection.new(chosen: [List<u8>]) -> Selection { Selection { chosen: Set.of(chosen) } }
+pub fn Selection.new(chosen: [List<u8>]) -> Selection {
+  unpadded = chosen.map(name => copy name.trim_chars(padding))
+  Selection { chosen: Set.of(chosen), unpadded: Set.of(unpadded) }
+}
 
 // Give it each record in order, once its nesting has been checked.
 pub fn Selection.owner_of(edit self, kind: Kind, line: [u8], line_number: Int) -> Owner {
   require kind.depth() <= @open_owners.size
   claim identical(@chosen, old @chosen)
-  claim fails == (kind.store_field is some(index) and lines.field_of(line, index).is_empty())
+  claim fails
+    == if kind.store_field is some(index) {
+      lines.field_of(line, index).is_empty() or is_near_miss(@chosen, lines.field_of(line, index))
+    } else {
+      false
+    }
+
   claim @seen == if succeeds { old @seen + [Entry { kind, text: line }] } else { old @seen }
   claim if succeeds {
     stands_for(result, @chosen, store_at(@seen, kind.ancestors.size))
@@ -98,6 +111,8 @@ pub fn Selection.owner_of(edit self, kind: Kind, line: [u8], line_number: Int) -
     if @chosen.position(name) is some(store) {
       owner = :chosen_store(store)
       @found.add(store)
+    } else if @unpadded.has(name.trim_chars(padding)) {
+      fail BadRegister { line_number, message: @near_miss_message(name) }
     }
   }
 
@@ -105,6 +120,13 @@ pub fn Selection.owner_of(edit self, kind: Kind, line: [u8], line_number: Int) -
   @open_owners.push(owner)
   @seen = proof_only(@seen + [Entry { kind, text: line }])
   owner
+}
+
+fn Selection.near_miss_message(self, name: [u8]) -> Text {
+  meant = @chosen.keys().first_where(other => other.trim_chars(padding) == name.trim_chars(padding))
+    else panic("each unpadded name comes from a chosen one")
+  "store {lines.quoted(name)} wasn't chosen, but differs from {lines.quoted(meant)}"
+    + " only by spaces or tabs at the ends"
 }
 
 // A misspelled store mustn't pass for one that sold nothing.

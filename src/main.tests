@@ -193,3 +193,26 @@ test "both spellings of a store may be chosen, and are then two stores" with sce
       == CommandResult { stdout: padded.utf8_lossy() }
   })
 }
+
+fn warning(whose: Str, parent: Str, summary: Str) -> Text {
+  "store-extract: warning: {whose} has no {parent}, so {summary} leaves out its C170 records\n"
+}
+
+test "a store whose sales have nowhere to be summarized is warned of" with scenarios {
+  gone = "|E010|003|\n|E110|1|18,00|25,80|4,64|\n"
+  register_counts = [("E990|13", "E990|11"), ("E010|3", "E010|2"), ("E110|6", "E110|5")]
+  extract_counts = [("E990|10", "E990|8"), ("E010|2", "E010|1"), ("E110|4", "E110|3")]
+  var input = example_register.utf8_lossy().replace(gone, "").replace("|9999|82|", "|9999|80|")
+  var extract = example_extract.utf8_lossy().replace(gone, "").replace("|9999|68|", "|9999|66|")
+  for (before, after) in register_counts { input = input.replace("|{before}|", "|{after}|") }
+  for (before, after) in extract_counts { extract = extract.replace("|{before}|", "|{after}|") }
+
+  stderr = warning(`store "003"`, "E010", "E110")
+  with_tool(() => {
+    write_file("layout", example_layout)
+    write_file("in", input)
+    expect run_command("in -l layout -s 001 -s 003") == CommandResult { stdout: extract, stderr }
+    expect run_command("in -l layout -s 001 -s 003 -o out") == CommandResult { stderr }
+    expect read_file("out") == extract
+  })
+}

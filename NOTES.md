@@ -5,7 +5,6 @@
 - **What does a layout look like?** SPEC.md doesn't say, so it's a small format of our own, which README.md describes.
 - **What becomes of records that belong to no store,** such as the accountant's? They're copied as they are. So if one holds a total for the whole chain, and the layout doesn't call it a summary, the auditor sees the chain's figure.
 - **Should a register whose own counts are wrong be extracted?** It may have lost lines, and an extract with fresh counts would hide that. So it's refused, unless the user passes `--ignore-counts`. Then, if a store's own line was lost, its receipts pass for those of the store above.
-- **What if a summary has nowhere to go?** If a store has sales but no E010, it gets no E110 rows, while E200 still counts those sales. The alternative is to refuse the register. And if that parent is there but canceled, it still gets its rows.
 - **Should the user name the register's encoding?** It isn't known today. So with a Latin-1 register, a summary's fixed text such as `"Operação"` comes out in UTF-8, and `--store São` finds no store unless it's typed in Latin-1. An `--encoding` option would settle both.
 
 ## Rules that must always hold
@@ -15,11 +14,14 @@
 4. A canceled receipt stays listed, but adds nothing to any sum.
 5. The closing census counts every line exactly, including its own.
 6. A run that fails leaves no extract that looks complete, and no run changes the register. `--out` never replaces it, however it was handed over.
+7. An uncanceled record of a chosen store reaches every summary that's made from its kind, or there's a warning that it didn't.
 
 ## Other rules
 - A canceled receipt keeps its items, so the extract has their definitions too. Its amounts aren't read.
 - A receipt's own fields, such as its total, are never recomputed. Nor are the register's old summaries compared with the new ones.
-- A summary's rows are in the order that their groups first appear. They go under each of their parent's records, ahead of any sibling that the layout declares later. Where the register has no such parent or block, there's no summary.
+- A summary's rows are in the order that their groups first appear. They go under each of their parent's records, ahead of any sibling that the layout declares later.
+- A canceled parent still gets its summary rows.
+- Warnings are printed once the extract is written, so a run that fails has none. They're in the layout's order, and then in that of the `--store` options. A source whose amounts are zero is warned of too.
 - With nothing to add up, a summary has no rows, unless it groups by nothing. Then it has one row of zeros.
 - A summary in a different block from its source can have only one parent record for each store, or one in all if it belongs to no store. A second is refused, since it would report the same sales twice.
 - A summary has one source, which can't be the header, a definition or another summary. Nothing can be under a summary.

@@ -58,6 +58,12 @@ A summary has one column for each of its fields:
 A summary covers the sources that are under its own parent. If it's in a different block from its
 source, it covers its store's records, or all the chosen stores' if it belongs to no store.
 
+If there are uncanceled sources but no parent record for their rows, or no such block, the summary
+leaves them out. The extract is still written and the exit code is 0, but standard error has a line
+for each such summary and store, or just one for a summary of no store:
+
+    store-extract: warning: store "003" has no E010, so E110 leaves out its C170 records
+
 ## What's proved, and what's tested
 Each stage is proved for every input, in the runs where it doesn't refuse or panic.
 

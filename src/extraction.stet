@@ -6,7 +6,7 @@ import ./lines
 import ./proofs/lists
 import ./records { Record }
 import ./selection { Entry, Selection }
-import ./summaries
+import ./summaries { Omission }
 
 // A record's text, and the name of the store that it belongs to.
 spec data Selected { text: List<u8>, store: List<u8>? }
@@ -78,16 +78,18 @@ pub fn Extraction.add(edit self, line: [u8]) {
   @records.push(Record(code, line, line_number, store))
 }
 
-pub fn Extraction.finish(take self) -> List<Record> {
+pub data Extracted { records: List<Record>, warnings: List<Text> }
+
+pub fn Extraction.finish(take self) -> Extracted {
   // Apart from summaries and definitions, the extract has just the records that were selected.
   spec given = old @records
   spec layout = old @layout
   claim if succeeds {
-    definitions.plain_records(layout, result) == definitions.plain_records(layout, given)
+    definitions.plain_records(layout, result.records) == definitions.plain_records(layout, given)
   }
 
   claim if succeeds {
-    every record in result { layout.rebuilds(record.code) or given.has(record) }
+    every record in result.records { layout.rebuilds(record.code) or given.has(record) }
   }
 
   // Nothing is extracted unless the checker reached the register's end.
@@ -97,7 +99,8 @@ pub fn Extraction.finish(take self) -> List<Record> {
   @selection.finish()
 
   // Summaries come first, since they may need definitions too.
-  summarized = summaries.add_all(@layout, take @records)
+  var omissions = List<Omission>()
+  summarized = summaries.add_all(@layout, take @records, edit omissions)
   proof lists.narrower_filter(
     summarized,
     each => not layout.rebuilds(each.code),
@@ -108,5 +111,26 @@ pub fn Extraction.finish(take self) -> List<Record> {
     each => not layout.rebuilds(each.code),
     each => layout.is_plain(each.code),
   )
-  definitions.keep_needed(@layout, summarized)
+  Extracted {
+    records: definitions.keep_needed(@layout, summarized),
+    warnings: omissions.map(omission => warning_of(@layout, @selection.chosen, omission)),
+  }
+}
+
+fn warning_of(layout: Layout, chosen: Set<List<u8>>, omission: Omission) -> Text {
+  kind = layout.kinds[omission.summary]
+  summary = kind.summary else panic("only a summary leaves records out")
+  whose = if omission.store is some(position) {
+    "store {lines.quoted(chosen.key_at(position))}"
+  } else {
+    "the extract"
+  }
+
+  parent = if kind.ancestors[..] is [_, .., code] {
+    "{code}"
+  } else {
+    "block {Char(kind.code.block())}"
+  }
+
+  "{whose} has no {parent}, so {kind.code} leaves out its {summary.source} records"
 }

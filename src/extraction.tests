@@ -154,7 +154,9 @@ fn real_extract(input: [Text], stores: [Id], encoding: Encoding = :utf8) -> List
   names = stores.map(store => copy "{store}".bytes)
   var extraction = Extraction(layout_file.parse(layout_text), names, ignores_counts: false)
   for line in input { extraction.add(encoding.encode(line)) }
-  writer.write(extraction.finish()).map(line => encoding.decode(line))
+  extract = extraction.finish()
+  expect extract.warnings.is_empty()
+  writer.write(extract.records).map(line => encoding.decode(line))
 }
 
 test "the extract matches the model's" (

@@ -31,7 +31,7 @@ pub fn extracted(layout: Str, records: Str, stores: Str) -> Text {
     }
   }
 
-  kept
+  kept.records
     .filter(record => parsed.kinds[record.code].depth() > 0)
     .map(record => record.text[1..record.text.size - 1].utf8_lossy())
     .join(" ")

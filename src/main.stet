@@ -3,7 +3,7 @@ import cli
 import io
 import system
 import ./checker { BadRegister }
-import ./extraction { Extraction }
+import ./extraction { Extracted, Extraction }
 import ./layout_file { BadLayout }
 import ./lines
 import ./selection { UnknownStore }
@@ -29,7 +29,7 @@ Options is cli.Cli {
 
 fn Options.inputs(self) -> List<Path> { [@register.path(), @layout.path()] }
 
-type Extract { lines: List<List<u8>>, line_ending: Text }
+type Extract { lines: List<List<u8>>, line_ending: Text, warnings: List<Text> }
 type OutputIsInput {}
 type OutputMayBeInput {}
 type PrintsToInput {}
@@ -52,7 +52,8 @@ fn read_extract(options: Options) -> Extract {
   var input = io.reader(options.register.path())
   line_ending = peek_line_ending(edit input)
   input.each_line(line => extraction.add(line))
-  extract = Extract { lines: writer.write(extraction.finish()), line_ending }
+  Extracted { records, warnings } = extraction.finish()
+  extract = Extract { lines: writer.write(records), line_ending, warnings }
 
   // Whatever fed the pipe may have made the file since, as `tee FILE` does.
   if has_piped_input and options.out is some(out) and replaces_file(out.path()) {
@@ -106,6 +107,10 @@ fn report(exit_code: u8, message: Str) -> u8 {
   io.report(exit_code, "store-extract: {system.unquoted_line(message)}")
 }
 
+fn warn(message: Str) {
+  Log.line("store-extract: warning: {system.unquoted_line(message)}")
+}
+
 fn main() -> u8 {
   // The only file that's changed is the output, and not until the whole register is found sound.
   claim never uses files except [files.read, io.save_or_print]
@@ -149,6 +154,8 @@ fn main() -> u8 {
   write_extract(extract, options.out?.path()) catch e {
     return report(3, "couldn't write the extract: {e}")
   }
+
+  for warning in extract.warnings { warn(warning) }
 
   0
 }

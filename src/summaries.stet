@@ -3,7 +3,7 @@ part summary_rules, proofs/summaries
 
 import ./amounts { Amount }
 import ./layout { Column, FieldAt, Kind, Layout, Summary }
-import ./lines
+import ./lines { Code }
 import ./proofs/lists
 import ./records { Record }
 
@@ -15,8 +15,16 @@ type Scope = under(Size) | store(Size) | extract
 type Groups = Map<List<u8>, Group>
 type Group { first_line: Int, sums: List<Amount> }
 
+// A summary leaves out the uncanceled sources of this chosen store, or else of the whole extract,
+// since there's no parent for their rows.
+pub data Omission { summary: Code, store: Size? }
+
 // `records` mustn't have any of the register's own summaries.
-pub fn add_all(layout: Layout, take records: List<Record>) -> List<Record> {
+pub fn add_all(
+  layout: Layout,
+  take records: List<Record>,
+  edit omissions: List<Omission>,
+) -> List<Record> {
   // It adds only summaries, and leaves the other records as they are.
   claim if succeeds {
     without_summaries(layout, result) == without_summaries(layout, old records)
@@ -24,8 +32,9 @@ pub fn add_all(layout: Layout, take records: List<Record>) -> List<Record> {
 
   for _, kind in layout.kinds {
     if kind.summary is some(summary) {
-      totals = add_up(layout, kind, summary, records)
-      records = with_rows(layout, kind, summary, totals, records)
+      var totals = add_up(layout, kind, summary, records)
+      records = with_rows(layout, kind, summary, edit totals, records)
+      omissions.append(omissions_of(kind, totals))
       proof lists.narrower_filter(
         records,
         each => each.code != kind.code,
@@ -35,6 +44,23 @@ pub fn add_all(layout: Layout, take records: List<Record>) -> List<Record> {
   }
 
   records
+}
+
+// `unplaced` has the totals that no parent took. The stores come in the order that they were
+// chosen.
+fn omissions_of(kind: Kind, unplaced: Map<Scope, Groups>) -> List<Omission> {
+  var omissions = List<Omission>()
+  for scope, _ in unplaced {
+    store: Size? = match scope {
+      :store(position) => position
+      :extract => none
+      :under(_) => panic("in a summary's own block, each source is under its parent")
+    }
+
+    omissions.push(Omission { summary: kind.code, store })
+  }
+
+  omissions.sorted_by(omission => omission.store else 0)
 }
 
 fn add_up(layout: Layout, kind: Kind, summary: Summary, records: [Record]) -> Map<Scope, Groups> {
@@ -180,12 +206,13 @@ fn empty_group(summary: Summary, first_line: Int) -> Group {
   }
 }
 
-// Puts each scope's rows under its parent, ahead of any kinds that the layout declares later.
+// Puts each scope's rows under its parent, ahead of any kinds that the layout declares later. The
+// scopes that have no parent are left in `totals`.
 fn with_rows(
   layout: Layout,
   kind: Kind,
   summary: Summary,
-  take totals: Map<Scope, Groups>,
+  edit totals: Map<Scope, Groups>,
   take records: List<Record>,
 ) -> List<Record> {
   require every record in records { record.code != kind.code }

@@ -1,6 +1,7 @@
 // These tests run the real main on a simulated machine.
 import server/scenarios { CommandResult, check_all_or_nothing, read_file, read_file_bytes }
 import server/scenarios { run_command, write_file }
+import ./helpers { Encoding }
 
 const layout_text = """
   record 0000 has NAME
@@ -321,5 +322,16 @@ test "each uncanceled record reaches every summary, or there's a warning that it
     }
 
     expect ran.stderr == warnings
+  })
+}
+
+test "fixed text with an accent is refused, whichever the layout's own encoding" with scenarios {
+  layout = example_layout.utf8_lossy().replace("C100.OPERATION sum", `"Operação" sum`)
+  with_tool(() => {
+    write_file("layout", each(Encoding.all).encode(layout))
+    write_file("in", Encoding.latin1.encode(example_register.utf8_lossy().replace("Pao", "Pão")))
+    ran = run_command("in -l layout -s 001 -o out")
+    expect ran.exit_code == 2 and ran.stderr.starts_with("store-extract: layout:35: ")
+    expect read_file_bytes("out") is none
   })
 }

@@ -27,7 +27,10 @@ pub type Column =
   | group_by_text(FieldAt)
   | group_by_number(FieldAt)
   | sum(Size)  // One of the source's own fields.
-  | constant(Text)
+  | constant(FixedText)
+
+// A register doesn't say what its encoding is, and only ASCII is the same in each.
+pub type FixedText = Text where it.is_ascii()
 
 // A field of the source, or of the record that it's under at this depth.
 pub data FieldAt { depth: Size, field: Size }

@@ -140,6 +140,20 @@ test "mistakes in a summary's columns are refused" {
   expect summary_refusal("C170 as sum(C100.KIND)") == "5: C170 has no field C100.KIND"
 }
 
+test "fixed text is accepted just if it's the same in either of a register's encodings" {
+  (start, end) = each(("", ""), ("", "b"), ("a", "b"), ("a", ""))
+  for byte in 0..=0xff {
+    char = Char(u8(byte))
+    if char is ' ' | '\t' | '\n' | '\u{c}' | '\r' | '#' | '|' { continue }  // These end a field.
+    text = "{start}{char}{end}"
+    is_same = Encoding.utf8.encode(text) == Encoding.latin1.encode(text)
+    expect summary_refusal("C170 as \"{text}\"  # Operação")
+      == if is_same { "accepted" } else { "5: a summary's fixed text has to be ASCII" }
+  }
+
+  expect summary_refusal("C170 as \"{start}€{end}\"") == "5: a summary's fixed text has to be ASCII"
+}
+
 test "a summary that couldn't be rebuilt is refused" {
   expect summary_refusal(
     each("C190 as A", "0000 as NAME", "0200 as A\nrecord 0200 has A\ndefines A")

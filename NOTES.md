@@ -5,7 +5,6 @@
 - **What does a layout look like?** SPEC.md doesn't say, so it's a small format of our own, which README.md describes.
 - **What becomes of records that belong to no store,** such as the accountant's? They're copied as they are. So if one holds a total for the whole chain, and the layout doesn't call it a summary, the auditor sees the chain's figure.
 - **Should a register whose own counts are wrong be extracted?** It may have lost lines, and an extract with fresh counts would hide that. So it's refused, unless the user passes `--ignore-counts`. Then, if a store's own line was lost, its receipts pass for those of the store above.
-- **Should the user name the register's encoding?** It isn't known today. So with a Latin-1 register, a summary's fixed text such as `"Operação"` comes out in UTF-8, and `--store São` finds no store unless it's typed in Latin-1. An `--encoding` option would settle both.
 
 ## Rules that must always hold
 1. The extract has every record of the chosen stores, unchanged and in order, and no record of another store.
@@ -29,7 +28,7 @@
 - A definition that's missing or given twice is an error only if the extract needs it.
 - Definitions don't nest, nor do stores. A record that belongs to no store can't refer to a store's own definition.
 - Every line has to match the layout's codes, nesting and number of fields, even in a store that wasn't chosen. A record that should name a store and doesn't is refused.
-- Stores, keys and statuses are compared byte for byte, so store `1` isn't `001`. A layout is in UTF-8. Its canceling statuses match in UTF-8 or in Latin-1, but a summary's fixed text is always written in UTF-8.
+- Stores, keys and statuses are compared byte for byte, so store `1` isn't `001`. A layout is in UTF-8. Its canceling statuses match in UTF-8 or in Latin-1. There's no `--encoding`.
 - A status's digits are 0 to 9. Its accent may be typed as a separate character, but then it matches only a UTF-8 register that spells it the same way.
 - A block that's left with no records stays, and its opener says 1 in place of 0.
 - The census lists codes in the order that they first appear.

@@ -11,8 +11,9 @@ Build it with `stet build`, which writes tmp/main. Then:
 That prints what's in examples/december-001-003.txt. `--out FILE` saves it instead, whole or not at
 all. `--ignore-counts` accepts a register whose own line counts are wrong.
 
-`--store` is matched byte for byte, so `3` isn't `003`. If the register has both `003` and `003 `,
-choosing just one is refused, even with `--ignore-counts`. Choose both to get them as two stores.
+`--store` is matched byte for byte, so `3` isn't `003`, and `São` typed in UTF-8 isn't a Latin-1
+register's. If the register has both `003` and `003 `, choosing just one is refused, even with
+`--ignore-counts`. Choose both to get them as two stores.
 
 The register or the layout may be a pipe, such as /dev/stdin. A pipe doesn't say which file it comes
 from, so then `--out` has to be a new file or a device. Otherwise it replaces any file but an input.
@@ -53,7 +54,7 @@ A summary has one column for each of its fields:
 | `CFOP` or `C100.OPERATION` | Group by this field of the source, or of a record that the source is under. |
 | `number(RATE)` | The same, but by value, so that `7` and `7,00` are one group. |
 | `sum(TAX)` | Add up this field of the source. |
-| `""` or `"0,00"` | Write this text, which can't have spaces. |
+| `""` or `"0,00"` | Write this text, which can't have spaces. It has to be ASCII, since a register doesn't say what its encoding is. |
 
 A summary covers the sources that are under its own parent. If it's in a different block from its
 source, it covers its store's records, or all the chosen stores' if it belongs to no store.

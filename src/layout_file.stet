@@ -23,6 +23,14 @@ const rule_forms: List<Text> = [
   "`summarizes CODE as COLUMN...`",
 ]
 
+// Returns a layout's text, or names its first line that isn't UTF-8.
+pub fn decode(bytes: [u8]) -> Str {
+  if bytes.utf8() is some(text) { return text }
+  index = bytes.lines().find_where(line => line.utf8() is none)
+    else panic("the bytes that aren't UTF-8 are in some line")
+  fail BadLayout { line_number: index + 1, message: "the line isn't UTF-8" }
+}
+
 pub fn parse(text: Str) -> Layout {
   var layout = Layout { kinds: Map() }
   for block in data_blocks.bytes {
@@ -143,6 +151,7 @@ fn read_summary(layout: Layout, source: Kind, rule: Statement) -> Summary {
 fn read_column(layout: Layout, source: Kind, word: Str, rule: Statement) -> Column {
   if between(word, "\"", "\"") is some(text) {
     if text.has('|') { fail rule.error("a field can't hold a |") }
+    if not text.is_ascii() { fail rule.error("a summary's fixed text has to be ASCII") }
     return :constant(text)
   }
 

@@ -46,7 +46,7 @@ fn read_extract(options: Options) -> Extract {
     fail PrintsToInput {}
   }
 
-  layout = layout_file.parse(io.read_text(options.layout.path()))
+  layout = layout_file.parse(layout_file.decode(io.read(options.layout.path())))
   stores = options.stores.map(store => system.raw_name_bytes(store))
   var extraction = Extraction(layout, stores, options.ignore_counts)
   var input = io.reader(options.register.path())

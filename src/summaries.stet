@@ -49,6 +49,11 @@ pub fn add_all(
 // `unplaced` has the totals that no parent took. The stores come in the order that they were
 // chosen.
 fn omissions_of(kind: Kind, unplaced: Map<Scope, Groups>) -> List<Omission> {
+  claim result.size == unplaced.size
+  claim every scope, _ in unplaced {
+    any omission in result { omission.summary == kind.code and covers(omission, scope) }
+  }
+
   var omissions = List<Omission>()
   for scope, _ in unplaced {
     store: Size? = match scope {
@@ -228,6 +233,15 @@ fn with_rows(
       == outline_with_rows(layout, kind, summary, old totals, old records, (old records).size)
   }
 
+  // No sums are dropped: they go under a parent, or else they're left to be warned of.
+  claim every scope: Scope {
+    if succeeds {
+      totals.has(scope)
+        == ((old totals).has(scope)
+          and not has_parent(layout, kind, summary, old records, (old records).size, scope))
+    }
+  }
+
   var merged = List<Record>(), waiting = List<Record>(), summarized = Set<Scope>()
   for at, record in take records {
     invariant every row in waiting { row.code == kind.code }
@@ -237,6 +251,12 @@ fn with_rows(
     invariant every scope: Scope {
       is_taken = if scope is :under(parent) { parent < at } else { summarized.has(scope) }
       is_taken or identical(groups_in(totals, scope), groups_in(old totals, scope))
+    }
+
+    invariant every scope: Scope {
+      totals.has(scope)
+        == ((old totals).has(scope)
+          and not has_parent(layout, kind, summary, old records, at, scope))
     }
 
     // A new parent always ends the last one's place, so no rows are overwritten below.
@@ -277,6 +297,10 @@ fn take_groups(edit totals: Map<Scope, Groups>, scope: Scope) -> Groups {
   claim identical(result.entry_list(), groups_in(old totals, scope))
   claim every other: Scope {
     other == scope or identical(groups_in(totals, other), groups_in(old totals, other))
+  }
+
+  claim every other: Scope {
+    totals.has(other) == (other != scope and (old totals).has(other))
   }
 
   totals.swap_remove(scope) else Map()

@@ -190,6 +190,26 @@ spec fn scope_under(
   if layout.belongs_to_stores(kind) { :store(try parent.store) } else { :extract }
 }
 
+// Whether one of the first `size` records is the parent of this scope's rows.
+spec fn has_parent(
+  layout: Layout,
+  kind: Kind,
+  summary: Summary,
+  records: [Record],
+  size: Int,
+  scope: Scope,
+) -> Bool {
+  any at, record in records {
+    at < size
+      and kind.ancestors.last() == record.code
+      and scope_under(layout, kind, summary, record, at) == scope
+  }
+}
+
+spec fn covers(omission: Omission, scope: Scope) -> Bool {
+  if omission.store is some(position) { scope == :store(position) } else { scope is :extract }
+}
+
 // An outline has just a summary's rows, their parents, and any record that ends a parent.
 spec fn is_in_outline(layout: Layout, kind: Kind, record: Record) -> Bool {
   record.code == kind.code

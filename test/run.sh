@@ -59,8 +59,14 @@ through_named_pipe() {
   return $status
 }
 
+# A shell passes a long here-document in this way, and a short one through a pipe.
+through_deleted_copy() {
+  cp register copy
+  { rm copy; extract /dev/stdin "$@"; } < copy
+}
+
 # Then no file is replaced, by whichever name. A new file, a device or a stream takes the extract.
-for handed_over in piped piped_layout both_piped through_named_pipe; do
+for handed_over in piped piped_layout both_piped through_named_pipe through_deleted_copy; do
   for output in register ./register link hard-link layout saved; do
     expect_exit 2 $handed_over --out $output
     grep -q exists err

@@ -34,5 +34,5 @@
 - The census lists codes in the order that they first appear.
 - The extract's lines end as the register's first line does, with CR LF or LF. A byte-order mark is dropped.
 - Standard output can't be the register's or the layout's file, as after `>> register`. Nor can standard error, and then the exit code is 2 with no message, since one would damage the file. But a mistake in the options is reported before the files are known. A terminal or another device may be both read and written. With `> register`, the shell empties the file before the program starts.
-- There's no `--force`. An input that's a terminal or another device counts as piped. With a piped input, `--out` may still be /dev/stdout, /dev/stderr, /dev/fd/1 or /dev/fd/2, wherever the shell has pointed them.
+- There's no `--force`. An input that's a terminal, another device or a deleted file, as a shell's long here-document is, counts as piped. With a piped input, `--out` may still be /dev/stdout, /dev/stderr, /dev/fd/1 or /dev/fd/2, wherever the shell has pointed them.
 - Blank lines or a digital signature after 9999 are dropped, since the signature wouldn't fit the extract. Anything else there is refused, and so is a record in or after the signature, as when signed registers are joined.

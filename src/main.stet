@@ -1,5 +1,6 @@
 // The command. It's the only module that reads or writes anything.
 import cli
+import file_details
 import io
 import system
 import ./checker { BadRegister }
@@ -63,9 +64,11 @@ fn read_extract(options: Options) -> Extract {
   extract
 }
 
-// A pipe or a device doesn't say which file its bytes come from.
+// A pipe or a device doesn't say which file its bytes come from. Nor does a file that has no name,
+// which a shell uses in place of a pipe for a long here-document.
 fn is_piped(input: Path) -> Bool {
-  io.stat(input) is some(stat) and stat.kind is not :file | :folder
+  found = file_details.metadata(input, follow: true) else return false
+  found.kind is not :file | :folder or found.links == 0
 }
 
 // These are written in order and never replaced, even if the shell has pointed them at a file.

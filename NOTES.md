@@ -1,10 +1,7 @@
 # Notes
 
 ## Open questions
-- **Which file format?** SPEC.md doesn't name one. The program takes the frame of Brazil's SPED files (0000, blocks from X001 to X990, and the census in block 9), and leaves every other record to the layout. No real register or official validator was at hand to try it on.
-- **What does a layout look like?** SPEC.md doesn't say, so it's a small format of our own, which README.md describes.
-- **What becomes of records that belong to no store,** such as the accountant's? They're copied as they are. So if one holds a total for the whole chain, and the layout doesn't call it a summary, the auditor sees the chain's figure.
-- **Should a register whose own counts are wrong be extracted?** It may have lost lines, and an extract with fresh counts would hide that. So it's refused, unless the user passes `--ignore-counts`. Then, if a store's own line was lost, its receipts pass for those of the store above.
+- **Should a piped input be refused when a stream is appended to a file?** `cat register | store-extract /dev/stdin ... >> register` adds the extract to the register, and `2>> register` adds any message, against rule 6. The program can't tell that from `>> log`, which works today.
 
 ## Rules that must always hold
 1. The extract has every record of the chosen stores, unchanged and in order, and no record of another store.
@@ -16,6 +13,9 @@
 7. An uncanceled record of a chosen store reaches every summary that's made from its kind, or there's a warning that it didn't.
 
 ## Other rules
+- A register has the frame of Brazil's SPED files, and a layout has our own format, as README.md describes them.
+- Records that belong to no store are copied as they are, even a total for the whole chain that the layout doesn't call a summary.
+- A register whose own counts are wrong is refused, unless the user passes `--ignore-counts`.
 - A canceled receipt keeps its items, so the extract has their definitions too. Its amounts aren't read.
 - A receipt's own fields, such as its total, are never recomputed. Nor are the register's old summaries compared with the new ones.
 - A summary's rows are in the order that their groups first appear. They go under each of their parent's records, ahead of any sibling that the layout declares later.

@@ -9,7 +9,11 @@ Build it with `stet build`, which writes tmp/main. Then:
     tmp/main examples/december.txt --layout examples/chain.layout --store 001 --store 003
 
 That prints what's in examples/december-001-003.txt. `--out FILE` saves it instead, whole or not at
-all. `--ignore-counts` accepts a register whose own line counts are wrong.
+all. A register whose own line counts are wrong is refused, unless you pass `--ignore-counts`. With
+that, if a store's own line was lost, its receipts are given to the store above.
+
+Records that belong to no store are copied as they are. So check for any that hold a total for the
+whole chain and that the layout doesn't call a summary, or the auditor will see the chain's figure.
 
 `--store` is matched byte for byte, so `3` isn't `003`, and `São` typed in UTF-8 isn't a Latin-1
 register's. If the register has both `003` and `003 `, choosing just one is refused, even with

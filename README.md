@@ -76,7 +76,7 @@ Each stage is proved for every input, in the runs where it doesn't refuse or pan
 |-|-|-|
 | Stores | Apart from the old summaries, the selection is every record of the chosen stores and of the whole chain, unchanged and in order, and none of another store. A store that wasn't chosen is refused if its name differs from a chosen one's only by spaces or tabs at the ends. Later stages add only summaries and the frame, and drop only definitions and what's under them. No record after 9999 is passed over, even in a signature. | Reading the options, splitting the file into lines and handing the result to the writer are only tested. |
 | Sums | Each sum is the exact sum of its group's sources. A source adds nothing if it, or a record that it's under at any depth, has a canceling status, matched byte for byte. Every other source is added once. | Reading and printing an amount are only tested, and the claims take both as right. So is matching a status in both UTF-8 and Latin-1. |
-| Summaries | Given those sums, each parent has a row for each of its own groups, with the sums in their columns, and no other rows but a plain total's zeros. Just the sums that have no parent are left over, and each store's, or the chain's, is listed for a warning. | Only tested: that every summary is rebuilt from its sums, the order of its rows and their place among their siblings, and that a row has its key's text in each of its other columns. Printing a warning for each of the sums that are left over is only tested too. |
+| Summaries | Given those sums, each parent has a row for each of its own groups, with the sums in their columns, and no other rows but a plain total's zeros. Just the sums that have no parent are left over, and each store's, or the chain's, is listed for a warning. | Only tested: that every summary is rebuilt from its sums, the order of its rows and their place among their siblings, and that a row has its key's text in each of its other columns. So is gathering those lists and printing their warnings. |
 | Definitions | Just the definitions that are needed, directly or indirectly, are kept, each with all that's under it. Whatever the kept records refer to, they define exactly once. It only refuses a needed definition that's missing or repeated. | A record under a definition is taken to belong to the latest one. That the summaries are there first, to have their needs met, is only tested. |
 | Counts | Among the finished lines, the census lists each code once with its exact count, including its own lines. 9990 and 9999 are right. Each block ends in one closer that counts its lines, and each opener says whether its block is empty. | Printing those lines with their endings is only tested. So is that a block never comes in two pieces. |
 | Files | Apart from what it prints, the only file that the program changes is the one that `--out` names, and only after it has read the register without a fault and found that they're different files. Unless it only prints help, it exits with 0 only if the extract was written. | Only tested: that a save is whole or absent, that `--out` isn't the layout, that it replaces no file when an input is piped, and that standard output and standard error aren't inputs. |

@@ -1,7 +1,7 @@
 # Notes
 
 ## Open questions
-- **Should a piped input be refused when a stream is appended to a file?** `cat register | store-extract /dev/stdin ... >> register` adds the extract to the register, and `2>> register` adds any message, against rule 6. The program can't tell that from `>> log`, which works today.
+- **Is a single filed figure of more than about 9.2 trillion an amount?** Filed totals and differences have no size limit, but an amount has one. So such a figure is reported as it was filed, with an empty DIFFERENCE. Rows that only add up to more than that get their exact total.
 
 ## Rules that must always hold
 1. The extract has every record of the chosen stores, unchanged and in order, and no record of another store.
@@ -9,18 +9,25 @@
 3. Every summary is the exact sum of the extract's own records.
 4. A canceled receipt stays listed, but adds nothing to any sum.
 5. The closing census counts every line exactly, including its own.
-6. A run that fails leaves no extract that looks complete, and no run changes the register. `--out` never replaces it, however it was handed over.
+6. A run that fails leaves no extract or report that looks complete, and no run changes the register, unless it's piped in and the shell appends the run's output to it. `--out` never replaces it, however it was handed over.
 7. An uncanceled record of a chosen store reaches every summary that's made from its kind, or there's a warning that it didn't.
+8. The report has every figure of a compared summary that the extract changes, and no other. Where FILED is an amount, FILED plus DIFFERENCE is what the extract says.
+9. An extraction warns of differences just when `--compare` would find some for those stores.
+10. Comparing never changes an extract, and never refuses a run. Whatever refuses the extract refuses the report.
+11. Other stores' records aren't held in memory, and their amounts aren't read.
 
 ## Other rules
 - A register has the frame of Brazil's SPED files, and a layout has our own format, as README.md describes them.
 - Records that belong to no store are copied as they are, even a total for the whole chain that the layout doesn't call a summary.
 - A register whose own counts are wrong is refused, unless the user passes `--ignore-counts`.
-- A canceled receipt keeps its items, so the extract has their definitions too. Its amounts aren't read.
-- A receipt's own fields, such as its total, are never recomputed. Nor are the register's old summaries compared with the new ones.
+- A canceled receipt keeps its items, so the extract has their definitions too. Their amounts aren't read, but its filed summaries' are.
+- A receipt's own fields, such as its total, are never recomputed.
 - A summary's rows are in the order that their groups first appear. They go under each of their parent's records, ahead of any sibling that the layout declares later.
 - A canceled parent still gets its summary rows.
-- Warnings are printed once the extract is written, so a run that fails has none. They're in the layout's order, and then in that of the `--store` options. A source whose amounts are zero is warned of too.
+- Warnings are printed once the extract or the report is written, so a run that fails has none. Those of missing parents come first, even for a source whose amounts are zero. Each kind is in the layout's order, and then in that of the `--store` options, or else in the order that the stores first appear.
+- A store is in the register if any record names it, even if it sold nothing. Until it's chosen too, the whole chain's summaries aren't compared, and `--compare` says so even of one that has no rows or no parent.
+- A summary that has no parent in the extract has nothing to compare, so its warning isn't a difference.
+- In a filed row, an empty sum is zero, but an empty `number(...)` is a different group from `0`.
 - With nothing to add up, a summary has no rows, unless it groups by nothing. Then it has one row of zeros.
 - A summary in a different block from its source can have only one parent record for each store, or one in all if it belongs to no store. A second is refused, since it would report the same sales twice.
 - A summary has one source, which can't be the header, a definition or another summary. Nothing can be under a summary.

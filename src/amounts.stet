@@ -3,6 +3,9 @@
 // Money has two places, but quantities and unit prices have up to six.
 pub type Amount = Decimal(6)
 
+// A total or a difference of amounts, in millionths. It holds more of them than memory could.
+pub type Total = i128
+
 // An empty field is zero. A point is refused, since it might separate either cents or thousands.
 pub fn parse(field: [u8]) -> Amount? {
   if field.is_empty() { return 0 }
@@ -14,8 +17,15 @@ pub fn parse(field: [u8]) -> Amount? {
 fn is_digits(text: [u8]) -> Bool { not text.is_empty() and text.all(byte => byte.is_digit()) }
 
 // Writes two places, or as many more as the amount needs.
-pub fn format(amount: Amount) -> Text {
-  var text = amount.text().replace(".", ",")
+pub fn format(amount: Amount) -> Text { without_spare_zeros(amount.text().replace(".", ",")) }
+
+pub fn format_total(total: Total) -> Text {
+  digits = total.abs().text().pad_start(Amount.places + 1, '0')
+  comma = digits.size - Amount.places
+  without_spare_zeros("{if total < 0 { "-" } else { "" }}{digits[..comma]},{digits[comma..]}")
+}
+
+fn without_spare_zeros(take text: Text) -> Text {
   for _ in 2..Amount.places {
     if text.ends_with("0") { text.truncate(text.size - 1) }
   }

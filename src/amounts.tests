@@ -22,3 +22,12 @@ test "sums are exact, or else refused" {
   expect added([0.1, 5], [0.2, -7]) is some(sums) and sums == [0.3, -2]
   expect added([0, 9_000_000_000_000], [0, 9_000_000_000_000]) is none
 }
+
+test "a total is written just as an amount is" (amount: Amount) {
+  expect format_total(amount.units) == format(amount)
+}
+
+test "a total may be larger than any amount" {
+  expect format_total(18_000_000_000_000_000_001) == "18000000000000,000001"
+  expect format_total(-18_000_000_000_000_500_000) == "-18000000000000,50"
+}

@@ -1,8 +1,9 @@
 // Turns a register's lines into the extract's records.
 import ./checker { Checker }
+import ./comparison { Comparison }
 import ./definitions
 import ./layout { Layout }
-import ./lines
+import ./lines { Code }
 import ./proofs/lists
 import ./records { Record }
 import ./selection { Entry, Selection }
@@ -33,6 +34,7 @@ pub type Extraction {
   checker: Checker,
   selection: Selection,
   records: List<Record> = [],
+  filed: Map<Code, List<Record>> = Map(),  // The register's own rows of each summary.
 }
   // It holds every record of the chosen stores, unchanged and in order, and none of another store.
   claim @records.map(record => as_selected(record, @selection.chosen))
@@ -74,11 +76,15 @@ pub fn Extraction.add(edit self, line: [u8]) {
     :other_store => return
   }
 
-  if kind.summary is not none { return }  // It's rebuilt at the end.
-  @records.push(Record(code, line, line_number, store))
+  record = Record(code, line, line_number, store)
+  if kind.summary is none {
+    @records.push(record)
+  } else {
+    @filed.get_or_insert(code, []).push(record)  // It's rebuilt at the end, and then compared.
+  }
 }
 
-pub data Extracted { records: List<Record>, warnings: List<Text> }
+pub data Extracted { records: List<Record>, warnings: List<Text>, comparison: Comparison }
 
 pub fn Extraction.finish(take self) -> Extracted {
   // Apart from summaries and definitions, the extract has just the records that were selected.
@@ -114,6 +120,12 @@ pub fn Extraction.finish(take self) -> Extracted {
   Extracted {
     records: definitions.keep_needed(@layout, summarized),
     warnings: omissions.map(omission => warning_of(@layout, @selection.chosen, omission)),
+    comparison: Comparison {
+      layout: @layout,
+      stores: @selection.chosen.keys(),
+      has_every_store: @selection.has_every_store,
+      filed: take @filed,
+    },
   }
 }
 

@@ -41,7 +41,8 @@ fn values_in(columns: [Column], rows: [[u8]]) -> Map<Figure, Value> {
     group = group_in(columns, row)
     for field, column in columns {
       if column is :sum(_) {
-        values.get_or_insert(Figure { group, field }, :total(0)).add(lines.field(row, field))
+        values.get_or_insert(Figure { group: copy group, field }, :total(0))
+          .add(lines.field(row, field))
       }
     }
   }

@@ -1,13 +1,14 @@
 import ./checker { BadRegister }
 import ./extraction { Extraction }
+import ./layout { Layout }
 import ./layout_file
 import ./lines
+import ./report
 import ./selection { UnknownStore }
 
-// Extracts stores from a register that's given as records with spaces or newlines between them, and
-// without their outer pipes, closers or census. The answer has the same form, or says why it
-// failed.
-pub fn extracted(layout: Str, records: Str, stores: Str) -> Text {
+// Frames records that are given with spaces or newlines between them, and without their outer
+// pipes.
+fn register_of(records: Str) -> List<Text> {
   var register: List<Text> = ["|0000|", "|0001|0|"], block: u8 = '0'
   for record in records.words() {
     if record[0] != block {
@@ -19,11 +20,21 @@ pub fn extracted(layout: Str, records: Str, stores: Str) -> Text {
     register.push("|{record}|")
   }
 
-  register.append(["|{lines.closer_of(block)}|0|", "|9001|0|", "|9990|0|", "|9999|0|"])
+  register + ["|{lines.closer_of(block)}|0|", "|9001|0|", "|9990|0|", "|9999|0|"]
+}
 
-  parsed = layout_file.parse("record 0000 has\n{layout}")
-  var extraction = Extraction(parsed, stores.words().map(store => copy store.bytes), true)
+fn extraction_of(layout: Layout, register: [Text], stores: Str) -> Extraction {
+  var extraction = Extraction(layout, stores.words().map(store => copy store.bytes), true)
   for line in register { extraction.add(line) }
+  extraction
+}
+
+// Extracts stores from records in the form that register_of takes. The answer has the same form, or
+// says why it failed.
+pub fn extracted(layout: Str, records: Str, stores: Str) -> Text {
+  register = register_of(records)
+  parsed = layout_file.parse("record 0000 has\n{layout}")
+  extraction = extraction_of(parsed, register, stores)
   kept = extraction.finish() catch e {
     return match e {
       BadRegister(bad) => "{register[bad.line_number - 1]}: {bad.message}"
@@ -35,6 +46,14 @@ pub fn extracted(layout: Str, records: Str, stores: Str) -> Text {
     .filter(record => parsed.kinds[record.code].depth() > 0)
     .map(record => record.text[1..record.text.size - 1].utf8_lossy())
     .join(" ")
+}
+
+// Returns the lines of the report after its heading, and then what's said of uncompared summaries.
+pub fn reported(layout: Str, records: Str, stores: Str) -> List<Text> {
+  parsed = layout_file.parse("record 0000 has\n{layout}")
+  kept = extraction_of(parsed, register_of(records), stores).finish()
+  report.lines_of(kept.comparison, kept.records)[1..].map(line => line.utf8_lossy())
+    + report.of_uncompared(kept.comparison)
 }
 
 // A register may be in either encoding.

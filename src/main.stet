@@ -53,7 +53,7 @@ fn read_extract(options: Options) -> Extract {
   var input = io.reader(options.register.path())
   line_ending = peek_line_ending(edit input)
   input.each_line(line => extraction.add(line))
-  Extracted { records, warnings } = extraction.finish()
+  Extracted { records, warnings, .. } = extraction.finish()
   extract = Extract { lines: writer.write(records), line_ending, warnings }
 
   // Whatever fed the pipe may have made the file since, as `tee FILE` does.

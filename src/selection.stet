@@ -63,7 +63,8 @@ pub type Selection {
   pub readonly chosen: Set<List<u8>>,
   unpadded: Set<List<u8>>,  // The chosen names, without their padding.
   found: Set<Size> = Set(),
-  open_owners: List<Owner> = [],  // From the block's opener down to the latest record.
+  pub readonly has_every_store: Bool = true,  // Of those that the register has named so far.
+  open_owners: List<Owner> = [],              // From the block's opener down to the latest record.
   pub readonly seen: ProofOnly<List<Entry>> = proof_only([]),
 }
   claim every name: List<u8> {
@@ -113,6 +114,8 @@ pub fn Selection.owner_of(edit self, kind: Kind, line: [u8], line_number: Int) -
       @found.add(store)
     } else if @unpadded.has(name.trim_chars(padding)) {
       fail BadRegister { line_number, message: @near_miss_message(name) }
+    } else {
+      @has_every_store = false
     }
   }
 

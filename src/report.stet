@@ -1,0 +1,64 @@
+// Puts a comparison into words.
+import ./amounts
+import ./comparison { Comparison }
+import ./figures { Difference }
+import ./layout { Kind }
+import ./records { Record }
+
+const heading = "|LINE|STORE|CODE|GROUP|FIELD|FILED|REBUILT|DIFFERENCE|PARENT|"
+
+// Returns the heading and a line for each difference, without their line endings.
+pub fn lines_of(comparison: Comparison, extract: [Record]) -> List<List<u8>> {
+  var numbered: List<(Int, List<u8>)> = [(0, copy heading.bytes)]
+  for _, kind in comparison.layout.kinds {
+    comparison.each_difference(kind, extract, (parent, difference) => {
+      numbered.push((parent.line_number, line_of(comparison.stores, kind, parent, difference)))
+    })
+  }
+
+  // The sort is stable, so one parent's lines stay in the layout's order.
+  numbered.sort_by_int(line => line.0)
+  var texts = List<List<u8>>()
+  for (_, text) in take numbered { texts.push(text) }
+  texts
+}
+
+fn line_of(stores: [List<u8>], kind: Kind, parent: Record, difference: Difference) -> List<u8> {
+  (filed, change) = match difference.filed {
+    :total(total) => {
+      (amounts.format_total(total).into_bytes(), amounts.format_total(difference.rebuilt - total))
+    }
+    :not_amount(text) => (copy text, Text(""))
+  }
+
+  concat([
+    "|{parent.line_number}|",
+    if parent.store is some(position) { stores[position][..] } else { [] },
+    "|{kind.code}|",
+    named_values(kind, difference.figure.group),
+    "|{kind.fields[difference.figure.field]}|",
+    filed,
+    "|{amounts.format_total(difference.rebuilt)}|{change}",
+    parent.text,
+  ])
+}
+
+fn named_values(kind: Kind, group: [u8]) -> List<u8> {
+  summary = kind.summary else panic("only a summary has groups")
+  values = group.split('|').list()
+  var pairs = List<List<u8>>()
+  for field, column in summary.columns {
+    if column is not :sum(_) { pairs.push(concat([kind.fields[field], "=", values[field]])) }
+  }
+
+  pairs.join(" ")
+}
+
+// Returns a message for each summary that the report leaves out.
+pub fn of_uncompared(comparison: Comparison) -> List<Text> {
+  comparison.layout.kinds.filter_map((code, kind) => if comparison.leaves_out(kind) {
+    "{code} wasn't compared, since it covers the whole chain and some stores weren't chosen"
+  } else {
+    none
+  })
+}

@@ -7,6 +7,7 @@ import ./checker { BadRegister }
 import ./extraction { Extracted, Extraction }
 import ./layout_file { BadLayout }
 import ./lines
+import ./report as reports
 import ./selection { UnknownStore }
 import ./writer
 
@@ -15,7 +16,8 @@ data Options {
   register: cli.File,
   layout: cli.File,     // the file that describes the register's records
   stores: Stores,       // a store to extract
-  out: cli.File?,       // write the extract here, and not to standard output
+  out: cli.File?,       // write here, and not to standard output
+  compare: Bool,        // report where the filed summaries differ, in place of the extract
   ignore_counts: Bool,  // accept a register whose own line counts are wrong
 }
 
@@ -30,12 +32,14 @@ Options is cli.Cli {
 
 fn Options.inputs(self) -> List<Path> { [@register.path(), @layout.path()] }
 
-type Extract { lines: List<List<u8>>, line_ending: Text, warnings: List<Text> }
+// The extract, or else the report.
+type Output { lines: List<List<u8>>, line_ending: Text, warnings: List<Text> }
+
 type OutputIsInput {}
 type OutputMayBeInput {}
 type PrintsToInput {}
 
-fn read_extract(options: Options) -> Extract {
+fn read_output(options: Options) -> Output {
   claim never uses files except [files.read]
 
   has_piped_input = options.inputs().any(input => is_piped(input))
@@ -53,15 +57,23 @@ fn read_extract(options: Options) -> Extract {
   var input = io.reader(options.register.path())
   line_ending = peek_line_ending(edit input)
   input.each_line(line => extraction.add(line))
-  Extracted { records, warnings, .. } = extraction.finish()
-  extract = Extract { lines: writer.write(records), line_ending, warnings }
+  Extracted { records, warnings, comparison } = extraction.finish()
+  output = if options.compare {
+    Output {
+      lines: reports.lines_of(comparison, records),
+      line_ending,
+      warnings: warnings + reports.of_uncompared(comparison),
+    }
+  } else {
+    Output { lines: writer.write(records), line_ending, warnings }
+  }
 
   // Whatever fed the pipe may have made the file since, as `tee FILE` does.
   if has_piped_input and options.out is some(out) and replaces_file(out.path()) {
     fail OutputMayBeInput {}
   }
 
-  extract
+  output
 }
 
 // A pipe or a device doesn't say which file its bytes come from. Nor does a file that has no name,
@@ -94,14 +106,14 @@ fn peek_line_ending(edit input: io.Reader) -> Text {
   if input.buffered().cut('\n').0.ends_with("\r") { "\r\n" } else { "\n" }
 }
 
-fn write_extract(extract: Extract, out: Path?) {
+fn write_output(output: Output, out: Path?) {
   claim if succeeds { io.save_or_print returned _ }
 
   io.save_or_print(
     out,
-    add => for line in extract.lines {
+    add => for line in output.lines {
       add(line)
-      add(extract.line_ending)
+      add(output.line_ending)
     },
   )
 }
@@ -117,13 +129,13 @@ fn warn(message: Str) {
 fn main() -> u8 {
   // The only file that's changed is the output, and not until the whole register is found sound.
   claim never uses files except [files.read, io.save_or_print]
-  claim before io.save_or_print(_, _) { Extraction.finish returned _ and read_extract returned _ }
+  claim before io.save_or_print(_, _) { Extraction.finish returned _ and read_output returned _ }
 
   // A failure is never reported as a success.
-  claim if read_extract failed _ or io.save_or_print failed _ { result != 0 }
-  claim if result == 0 { write_extract returned _ or cli.report called }
+  claim if read_output failed _ or io.save_or_print failed _ { result is not 0 | 4 }
+  claim if result is 0 | 4 { write_output returned _ or cli.report called }
 
-  // The extract goes where --out says, once that's known not to be the register.
+  // The output goes where --out says, once that's known not to be the register.
   claim before io.save_or_print(destination, _) {
     any cli.read<Options>(_, _, _, _, _) returned options {
       if options.out is some(out) {
@@ -142,7 +154,7 @@ fn main() -> u8 {
   if options.inputs().any(input => leads_to("/dev/stderr", input) catch _ { false }) { return 2 }
 
   // Nothing is written until the whole register has been read and found sound.
-  extract = read_extract(options) catch e {
+  output = read_output(options) catch e {
     return match e {
       BadRegister(bad) => report(1, "{options.register}:{bad.line_number}: {bad.message}")
       UnknownStore(store) => report(1, "{options.register} has no store {lines.quoted(store.name)}")
@@ -154,11 +166,13 @@ fn main() -> u8 {
     }
   }
 
-  write_extract(extract, options.out?.path()) catch e {
-    return report(3, "couldn't write the extract: {e}")
+  write_output(output, options.out?.path()) catch e {
+    what = if options.compare { "report" } else { "extract" }
+    return report(3, "couldn't write the {what}: {e}")
   }
 
-  for warning in extract.warnings { warn(warning) }
+  for warning in output.warnings { warn(warning) }
 
-  0
+  // A report always has its heading.
+  if options.compare and output.lines.size > 1 { 4 } else { 0 }
 }

@@ -115,7 +115,7 @@ test "a second register isn't taken for part of the first one's signature" with 
 
 test "the output can't replace an input" with scenarios {
   with_tool(() => {
-    expect run_command("{command} -o {each("in", "./in", "layout")}")
+    expect run_command("{command} -o {each("in", "./in", "layout")} {each("", "--compare")}")
       == refused(2, "--out names one of the input files")
     expect read_file("in") == register and read_file("layout") == layout_text
   })
@@ -132,8 +132,8 @@ test "files that can't be used are reported" with scenarios {
   })
 }
 
-test "whatever fails, the saved extract is whole or absent" with scenarios {
-  with_tool(() => check_all_or_nothing("{command} -o out"))
+test "whatever fails, the saved extract or report is whole or absent" with scenarios {
+  with_tool(() => check_all_or_nothing("{command} -o out {each("", "--compare")}"))
 }
 
 const example_layout: [u8] = embed "../examples/chain.layout"
@@ -333,5 +333,181 @@ test "fixed text with an accent is refused, whichever the layout's own encoding"
     ran = run_command("in -l layout -s 001 -o out")
     expect ran.exit_code == 2 and ran.stderr.starts_with("store-extract: layout:35: ")
     expect read_file_bytes("out") is none
+  })
+}
+
+const heading = "|LINE|STORE|CODE|GROUP|FIELD|FILED|REBUILT|DIFFERENCE|PARENT|\n"
+
+const e200_uncompared = "store-extract: warning: E200 wasn't compared,"
+  + " since it covers the whole chain and some stores weren't chosen\n"
+
+// Replaces each text in the example's register, which has to have it.
+fn example_with(edits: [(Str, Str)]) -> Text {
+  var text = example_register.utf8_lossy()
+  for (before, after) in edits {
+    expect text.contains(before)
+    text = text.replace(before, after)
+  }
+
+  text
+}
+
+fn with_example(input: [u8], scene: fn()) {
+  with_tool(() => {
+    write_file("layout", example_layout)
+    write_file("in", input)
+    scene()
+  })
+}
+
+fn without_3001s_item() -> Text {
+  example_with([
+    ("|C170|SABAO|2|25,80|5102|18|4,64|\n", ""),
+    ("|C990|25|", "|C990|24|"),
+    ("|C170|8|", "|C170|7|"),
+    ("|9999|82|", "|9999|81|"),
+  ])
+}
+
+const lost_from_c190 = """
+  |40|003|C190|CFOP=5102 RATE=18,00|AMOUNT|25,80|0,00|-25,80|C100|1||00|3001|05122026|25,80|
+  |40|003|C190|CFOP=5102 RATE=18,00|TAX|4,64|0,00|-4,64|C100|1||00|3001|05122026|25,80|
+
+  """
+
+const lost_from_e110 = """
+  |51|003|E110|OPERATION=1 RATE=18,00|AMOUNT|25,80|0,00|-25,80|E010|003|
+  |51|003|E110|OPERATION=1 RATE=18,00|TAX|4,64|0,00|-4,64|E010|003|
+
+  """
+
+test "a report is printed or saved, and its differences make the exit code 4" with scenarios {
+  compare = "in -l layout -s 003 -s 001 --compare"
+  stdout = "{heading}{lost_from_c190}{lost_from_e110}"
+  with_example(without_3001s_item(), () => {
+    expect run_command(compare) == CommandResult { exit_code: 4, stdout, stderr: e200_uncompared }
+    expect run_command("{compare} -o out")
+      == CommandResult { exit_code: 4, stderr: e200_uncompared }
+    expect read_file("out") == stdout
+    expect run_command("{compare} -o nowhere/out")
+      == refused(3, `couldn't write the report: "nowhere/out": no such file or folder`)
+  })
+}
+
+test "rows that agree by value don't differ, and other stores' amounts aren't read" with scenarios {
+  input = example_with([
+    (
+      "|C190|5102|7,00|22,00|1,54|\n|C190|5102|18,00|12,90|2,32|\n",
+      "|C190|5102|18|12,9|2,320|\n|C190|5102|7|14|0,98|\n|C190|5102|7,000|8,00|0,56|\n",
+    ),
+    ("|C010|002|", "|C190|5102|7,00|0,00||\n|C010|002|"),
+    ("|LEITE|1|6,00|", "|LEITE|1|six|"),
+    ("|C990|25|", "|C990|27|"),
+    ("|C190|6|", "|C190|8|"),
+    ("|9999|82|", "|9999|84|"),
+  ])
+
+  with_example(input, () => {
+    expect run_command("in -l layout -s 001 --compare")
+      == CommandResult { stdout: heading, stderr: e200_uncompared }
+  })
+}
+
+test "a report has each kind of difference, with the register's line endings" with scenarios {
+  input = example_with([
+    ("|C190|1102|7,00|200,00|14,00|", "|C190|1102|7,00|200,00|14.00|"),
+    (
+      "|C190|5102|7,00|22,00|1,54|\n|C190|5102|18,00|12,90|2,32|\n",
+      "|C190|5405|18|12,90|2,32|\n|C190|5102|7,00|22,00|1,55|\n",
+    ),
+    ("|C010|002|", "|C190|5102|7,00|18,50|1,30|\n|C010|002|"),
+    ("|E200|0|", "|E110|1|18,00|25,80|4,64|\n|E200|0|"),
+    ("|C990|25|", "|C990|26|"),
+    ("|E990|13|", "|E990|14|"),
+    ("|C190|6|", "|C190|7|"),
+    ("|E110|6|", "|E110|7|"),
+    ("|9999|82|", "|9999|84|"),
+  ])
+
+  expected = heading + """
+    |21|001|C190|CFOP=1102 RATE=7,00|TAX|14.00|14,00||C100|0|F1|00|881|01122026|200,00|
+    |24|001|C190|CFOP=5102 RATE=7,00|TAX|1,55|1,54|-0,01|C100|1||00|1001|02122026|34,90|
+    |24|001|C190|CFOP=5102 RATE=18,00|AMOUNT|0,00|12,90|12,90|C100|1||00|1001|02122026|34,90|
+    |24|001|C190|CFOP=5102 RATE=18,00|TAX|0,00|2,32|2,32|C100|1||00|1001|02122026|34,90|
+    |24|001|C190|CFOP=5405 RATE=18,00|AMOUNT|12,90|0,00|-12,90|C100|1||00|1001|02122026|34,90|
+    |24|001|C190|CFOP=5405 RATE=18,00|TAX|2,32|0,00|-2,32|C100|1||00|1001|02122026|34,90|
+    |30|001|C190|CFOP=5102 RATE=7,00|AMOUNT|18,50|0,00|-18,50|C100|1||02|1002|02122026|18,50|
+    |30|001|C190|CFOP=5102 RATE=7,00|TAX|1,30|0,00|-1,30|C100|1||02|1002|02122026|18,50|
+    |53|003|E110|OPERATION=1 RATE=18,00|AMOUNT|51,60|25,80|-25,80|E010|003|
+    |53|003|E110|OPERATION=1 RATE=18,00|TAX|9,28|4,64|-4,64|E010|003|
+
+    """
+
+  with_example(input.replace("\n", "\r\n"), () => {
+    expect run_command("in -l layout -s 001 -s 002 -s 003 --compare")
+      == CommandResult { exit_code: 4, stdout: expected.replace("\n", "\r\n") }
+  })
+}
+
+test "fixed text, plain totals and a summary of no store's records are compared" with scenarios {
+  layout = """
+    record 0000 has COMPANY
+    record C010 has STORE
+      store STORE
+    record C170 under C010 has TAX
+    record C180 under C010 has KIND TAX
+      summarizes C170 as "ICMS" sum(TAX)
+    record C190 under C010 has TAX
+      summarizes C170 as sum(TAX)
+    record H010 has VALUE
+    record H020 has VALUE
+      summarizes H010 as sum(VALUE)
+    """
+
+  input = """
+    |0000|Chain| |0001|1| |0990|3|
+    |C001|0| |C010|001| |C170|1,005| |C170|-0,50| |C190|0,51| |C180|ISS|0,505|
+    |C010|002| |C170|9,00| |C010|003| |C990|10|
+    |H001|0| |H010|100,00| |H020|90,00| |H990|4| |9001|0| |9990|3| |9999|20|
+    """
+
+  stdout = heading + """
+    |5|001|C180|KIND=ICMS|TAX|0,00|0,505|0,505|C010|001|
+    |5|001|C180|KIND=ISS|TAX|0,505|0,00|-0,505|C010|001|
+    |5|001|C190||TAX|0,51|0,505|-0,005|C010|001|
+    |14||H020||VALUE|90,00|100,00|10,00|H001|0|
+
+    """
+
+  with_tool(() => {
+    write_file("layout", layout)
+    write_file("in", input.replace(" ", "\n"))
+    expect run_command("in -l layout -s 001 -s 003 --compare --ignore-counts")
+      == CommandResult { exit_code: 4, stdout }
+  })
+}
+
+test "whatever refuses the extract refuses the report" with scenarios {
+  damage = each(
+    ("|C170|SABAO|2|", "|C170|SOAP|2|"),
+    ("|2|25,80|", "|2|25.80|"),
+    ("|E010|002|", "|E010|003|"),
+    ("|C010|003|", "|C010|003 |"),
+    ("|003|", "|004|"),
+    ("|C990|25|", "|C990|24|"),
+  )
+
+  with_example(example_with([damage]), () => {
+    refusal = run_command("in -l layout -s 003")
+    expect refusal.exit_code == 1 and refusal.stdout == ""
+    expect run_command("in -l layout -s 003 --compare") == refusal
+  })
+}
+
+test "a report still warns of a missing parent, which isn't a difference" with scenarios {
+  with_example(example_with([("|E010|003|\n|E110|1|18,00|25,80|4,64|\n", "")]), () => {
+    stderr = warning(`store "003"`, "E010", "E110") + e200_uncompared
+    expect run_command("in -l layout -s 003 --compare --ignore-counts")
+      == CommandResult { stdout: heading, stderr }
   })
 }

@@ -40,8 +40,16 @@ pub type Extraction {
   claim @records.map(record => as_selected(record, @selection.chosen))
     == selected(@selection.seen, @selection.chosen)
 
-pub fn Extraction.new(take layout: Layout, stores: [List<u8>], ignores_counts: Bool) -> Extraction {
-  claim every name: List<u8> { result.selection.chosen.has(name) == stores.has(name) }
+// With no list of stores, it chooses them all.
+pub fn Extraction.new(
+  take layout: Layout,
+  stores: [List<u8>]?,
+  ignores_counts: Bool,
+) -> Extraction {
+  claim every name: List<u8> {
+    result.selection.chosen.has(name) == (stores else []).has(name)
+  }
+
   claim result.selection.seen.is_empty()
 
   Extraction { layout, checker: Checker(ignores_counts), selection: Selection(stores) }

@@ -15,13 +15,11 @@ import ./writer
 data Options {
   register: cli.File,
   layout: cli.File,     // the file that describes the register's records
-  stores: Stores,       // a store to extract
+  stores: List<Text>,   // a store to extract
   out: cli.File?,       // write here, and not to standard output
-  compare: Bool,        // report where the filed summaries differ, in place of the extract
+  compare: Bool,        // report the filed summaries that differ (all stores' if no --store)
   ignore_counts: Bool,  // accept a register whose own line counts are wrong
-}
-
-type Stores = List<Text> where it.size > 0, "has to be given at least once"
+} where compare or stores.size > 0, "--store: has to be given at least once"
 
 Options is cli.Cli {
   register as "REGISTER",
@@ -53,7 +51,8 @@ fn read_output(options: Options) -> Output {
 
   layout = layout_file.parse(layout_file.decode(io.read(options.layout.path())))
   stores = options.stores.map(store => system.raw_name_bytes(store))
-  var extraction = Extraction(layout, stores, options.ignore_counts)
+  chosen = if stores.is_empty() { none } else { stores[..] }
+  var extraction = Extraction(layout, chosen, options.ignore_counts)
   var input = io.reader(options.register.path())
   line_ending = peek_line_ending(edit input)
   input.each_line(line => extraction.add(line))

@@ -53,8 +53,8 @@ test "the extract is printed or saved" with scenarios {
 test "the stores have to be named, and to exist" with scenarios {
   with_tool(() => {
     expect run_command("{command} --store south") == refused(1, `in has no store "south"`)
-    unnamed = run_command("in -l layout")
-    expect unnamed.exit_code == 2 and unnamed.stderr.contains("--store")
+    expect run_command("in -l layout")
+      == refused(2, "--store: has to be given at least once (see --help)")
   })
 }
 
@@ -391,6 +391,39 @@ test "a report is printed or saved, and its differences make the exit code 4" wi
     expect read_file("out") == stdout
     expect run_command("{compare} -o nowhere/out")
       == refused(3, `couldn't write the report: "nowhere/out": no such file or folder`)
+  })
+}
+
+test "with no --store, every store is compared" with scenarios {
+  of_chain = """
+    |43||E200|OPERATION=1|AMOUNT|66,70|40,90|-25,80|E001|0|
+    |43||E200|OPERATION=1|TAX|9,22|4,58|-4,64|E001|0|
+
+    """
+
+  with_example(example_register, () => {
+    expect run_command("in -l layout --compare") == CommandResult { stdout: heading }
+    write_file("in", without_3001s_item())
+    expect run_command("in -l layout --compare") == CommandResult {
+      exit_code: 4,
+      stdout: heading + lost_from_c190 + of_chain + lost_from_e110,
+    }
+  })
+}
+
+test "every store includes each spelling of a name, in its own bytes, or may be none"
+    with scenarios {
+  input =
+    without_3001s_item().replace("|C010|003|", "|C010|São |").replace("|0140|002|", "|0140|São|")
+  with_example(Encoding.latin1.encode(input), () => {
+    expect run_command("in -l layout --compare -o out") == CommandResult { exit_code: 4 }
+    saved = read_file_bytes("out") else panic("the report is saved")
+    expect Encoding.latin1.decode(saved)
+      .starts_with(heading + lost_from_c190.replace("|003|", "|São |"))
+
+    write_file("layout", "record 0000 has NAME\nrecord C010 has NOTE")
+    write_file("in", register)
+    expect run_command("in -l layout --compare") == CommandResult { stdout: heading }
   })
 }
 

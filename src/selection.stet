@@ -61,7 +61,8 @@ spec fn is_near_miss(chosen: Set<List<u8>>, name: [u8]) -> Bool {
 
 pub type Selection {
   pub readonly chosen: Set<List<u8>>,
-  unpadded: Set<List<u8>>,  // The chosen names, without their padding.
+  pub readonly chooses_all: Bool,  // Each store is then chosen as it first appears.
+  unpadded: Set<List<u8>>,         // The chosen names, without their padding.
   found: Set<Size> = Set(),
   pub readonly has_every_store: Bool = true,  // Of those that the register has named so far.
   open_owners: List<Owner> = [],              // From the block's opener down to the latest record.
@@ -80,9 +81,11 @@ pub type Selection {
     }
   }
 
-pub fn Selection.new(chosen: [List<u8>]) -> Selection {
+// With no list of stores, it chooses them all.
+pub fn Selection.new(stores: [List<u8>]?) -> Selection {
+  chosen = stores else []
   unpadded = chosen.map(name => copy name.trim_chars(padding))
-  Selection { chosen: Set.of(chosen), unpadded: Set.of(unpadded) }
+  Selection { chosen: Set.of(chosen), chooses_all: stores is none, unpadded: Set.of(unpadded) }
 }
 
 // Give it each record in order, once its nesting has been checked.
@@ -108,6 +111,7 @@ pub fn Selection.owner_of(edit self, kind: Kind, line: [u8], line_number: Int) -
       fail BadRegister { line_number, message: "{kind.code} has no store in {kind.fields[index]}" }
     }
 
+    if @chooses_all and @chosen.add(name) { @unpadded.add(name.trim_chars(padding)) }
     owner = :other_store
     if @chosen.position(name) is some(store) {
       owner = :chosen_store(store)

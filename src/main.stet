@@ -64,7 +64,8 @@ fn read_output(options: Options) -> Output {
       warnings: warnings + reports.of_uncompared(comparison),
     }
   } else {
-    Output { lines: writer.write(records), line_ending, warnings }
+    differing = reports.of_differences(comparison, records)
+    Output { lines: writer.write(records), line_ending, warnings: warnings + differing }
   }
 
   // Whatever fed the pipe may have made the file since, as `tee FILE` does.

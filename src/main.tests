@@ -218,6 +218,10 @@ test "a store whose sales have nowhere to be summarized is warned of" with scena
   })
 }
 
+fn differs(what: Str, sums: Str) -> Text {
+  "store-extract: warning: {what} differs from what was filed in {sums} (see --compare)\n"
+}
+
 // There's a summary in its source's block. In another, the stores and the chain each have one at
 // the top and one a level further down.
 const summaries_layout = """
@@ -298,13 +302,27 @@ test "each uncanceled record reaches every summary, or there's a warning that it
     all_tax = sold.sum(name => tax_of[name])
     expect total_in(ran.stdout, "C190") == all_tax
 
-    var warnings = ""
+    // The register has no rows of its own, so each rebuilt sum differs unless it's zero.
+    var warnings = "", differing = ""
+    for name in chosen {
+      count = chain.stores[name].receipts.count(receipt => {
+        not receipt.is_canceled and receipt.taxes.any(tax => tax > 0)
+      })
+
+      if count > 0 {
+        differing.add(differs("C190 of store \"{name}\"", count.with_noun("sum")))
+      }
+    }
+
     for (summary, parent) in [("E110", "E010"), ("E121", "E120")] {
       var reached = 0
       for name in sold {
         store = chain.stores[name]
         if chain.has_block_e and store.has_e010 and (parent == "E010" or store.has_e120) {
           reached += tax_of[name]
+          if tax_of[name] > 0 {
+            differing.add(differs("{summary} of store \"{name}\"", "1 sum"))
+          }
         } else {
           warnings.add(warning("store \"{name}\"", parent, summary))
         }
@@ -319,9 +337,13 @@ test "each uncanceled record reaches every summary, or there's a warning that it
       if not has_parent and not sold.is_empty() {
         warnings.add(warning("the extract", parent, summary))
       }
+
+      if has_parent and chosen.size == 3 and all_tax > 0 {
+        differing.add(differs(summary, "1 sum"))
+      }
     }
 
-    expect ran.stderr == warnings
+    expect ran.stderr == warnings + differing
   })
 }
 
@@ -391,6 +413,35 @@ test "a report is printed or saved, and its differences make the exit code 4" wi
     expect read_file("out") == stdout
     expect run_command("{compare} -o nowhere/out")
       == refused(3, `couldn't write the report: "nowhere/out": no such file or folder`)
+  })
+}
+
+test "an extraction warns of differences, and still succeeds" with scenarios {
+  stdout = """
+    |0000|01122026|31122026|Supermercados Bom Dia|
+    |0001|0|
+    |0140|003|Aeroporto|
+    |0990|4|
+    |C001|0|
+    |C010|003|
+    |C100|1||00|3001|05122026|25,80|
+    |C990|4|
+    |E001|0|
+    |E010|003|
+    |E990|3|
+    |9001|0|
+
+    """
+    + "0000 0001 0140 0990 C001 C010 C100 C990 E001 E010 E990 9001".words()
+      .map(code => "|9900|{code}|1|\n")
+      .join("")
+    + "|9900|9900|15|\n|9900|9990|1|\n|9900|9999|1|\n|9990|18|\n|9999|29|\n"
+  stderr = differs(`C190 of store "003"`, "2 sums") + differs(`E110 of store "003"`, "2 sums")
+  with_example(without_3001s_item(), () => {
+    expect run_command("in -l layout -s 003") == CommandResult { stdout, stderr }
+    expect run_command("in -l layout -s 001 -s 002 -o out") == CommandResult {}
+    expect run_command("in -l layout -s 001 -s 002 -s 003 -o out")
+      == CommandResult { stderr: stderr + differs("E200", "2 sums") }
   })
 }
 

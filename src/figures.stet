@@ -14,6 +14,7 @@ pub data Difference { figure: Figure, filed: Value, rebuilt: Total }
 
 // The rebuilt groups come first, and then the others as they were filed.
 pub fn differences(columns: [Column], filed: [[u8]], rebuilt: [[u8]]) -> List<Difference> {
+  if filed == rebuilt { return [] }  // This is usual, and saves reading the rows.
   filed_values = values_in(columns, filed)
   rebuilt_values = values_in(columns, rebuilt)
   var found = List<Difference>()

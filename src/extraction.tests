@@ -1,6 +1,7 @@
 // Compares whole extracts with a slow, plain model that's written from SPEC.md and README.md.
-import ./helpers { Encoding, extracted }
+import ./helpers { Encoding, extracted, reported }
 import ./layout_file
+import ./report
 import ./writer
 
 const layout_text = """
@@ -156,6 +157,7 @@ fn real_extract(input: [Text], stores: [Id], encoding: Encoding = :utf8) -> List
   for line in input { extraction.add(encoding.encode(line)) }
   extract = extraction.finish()
   expect extract.warnings.is_empty()
+  expect report.of_differences(extract.comparison, extract.records).is_empty()
   writer.write(extract.records).map(line => encoding.decode(line))
 }
 
@@ -232,5 +234,14 @@ test "any layout that's accepted can be followed, and a second extraction change
     """
   once = extracted(layout, records, "1")
   is_refused = once.starts_with("|")
-  if not is_refused { expect extracted(layout, once, "1") == once }
+  if not is_refused {
+    expect extracted(layout, once, "1") == once
+    expect reported(layout, once, "1").is_empty()
+
+    // Each line of a report ends with one of the extract's records, or else with an opener.
+    for line in reported(layout, records, "1").filter(line => line.starts_with("|")) {
+      parent = line.split('|').list()[9..].join("|").trim_suffix("|")
+      expect once.words().has(parent) or parent.ends_with("001|0")
+    }
+  }
 }

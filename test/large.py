@@ -1,5 +1,6 @@
 #!/usr/bin/env python3
 """Extracts two stores, and then all of them, from a large register in Latin-1 with CR LF.
+Then compares its summaries, as they are and with every receipt's tax misfiled.
 
 The argument is the number of receipts for each store. The default makes about a million lines.
 """
@@ -16,6 +17,7 @@ LAYOUT = Path(__file__).resolve().parent.parent / "examples" / "chain.layout"
 RECEIPTS = int(sys.argv[1]) if len(sys.argv) > 1 else 2000
 STORES = [f"{number:03}" for number in range(50)]
 PRODUCTS = 100_000
+HEADING = "|LINE|STORE|CODE|GROUP|FIELD|FILED|REBUILT|DIFFERENCE|PARENT|"
 CHAIN = 50_000  # Each product below this is made from the next, so needs run very deep.
 
 
@@ -107,11 +109,51 @@ def write_register(path, stores, products):
         put(f"9999|{sum(counts.values()) + 1}")
 
 
+def run(register, *options):
+    start = time.monotonic()
+    command = [os.environ["PROGRAM"], register, "-l", LAYOUT, "-o", "out", *options]
+    ran = subprocess.run(command, stderr=subprocess.PIPE, text=True)
+    print(f"{register} with {len(options)} options took {time.monotonic() - start:.1f} s")
+    return ran.returncode, ran.stderr.splitlines()
+
+
+def misfile(report):
+    """Adds a cent to the tax in each C190, and returns how many that makes for each store."""
+    counts = Counter()
+    with open("register", encoding="latin-1") as source:
+        with open("misfiled", "w", encoding="latin-1", newline="\r\n") as target:
+            for number, line in enumerate(source, 1):
+                fields = line.split("|")
+                if fields[1] == "C010":
+                    store = fields[2]
+                elif fields[1] == "C100":
+                    parent_number, parent = number, line
+                elif fields[1] == "C190":
+                    tax = fields[5]
+                    fields[5] = money(int(tax.replace(",", "")) + 1)
+                    start = f"|{parent_number}|{store}|C190|CFOP=5102 RATE={fields[3]}"
+                    report.write(f"{start}|TAX|{fields[5]}|{tax}|-0,01{parent}")
+                    counts[store] += 1
+                target.write("|".join(fields))
+    return counts
+
+
 write_register("register", STORES, range(PRODUCTS))
 for chosen in ["007", "031"], STORES:
     write_register("expected", chosen, needed_by(chosen))
     options = [f"--store={store}" for store in chosen]
-    start = time.monotonic()
-    subprocess.run([os.environ["PROGRAM"], "register", "-l", LAYOUT, "-o", "out", *options], check=True)
-    print(f"{len(chosen)} stores took {time.monotonic() - start:.1f} s")
+    assert run("register", *options) == (0, [])
     assert filecmp.cmp("out", "expected", shallow=False), f"the extract of {chosen} differs"
+
+assert run("register", "--compare") == (0, [])
+assert Path("out").read_bytes() == f"{HEADING}\r\n".encode()
+
+with open("report", "w", encoding="latin-1", newline="\r\n") as report:
+    print(HEADING, file=report)
+    misfiled = misfile(report)
+assert run("misfiled", "--compare") == (4, [])
+assert filecmp.cmp("out", "report", shallow=False), "the report differs"
+
+warning = 'store-extract: warning: C190 of store "{}" differs from what was filed in {} sums (see --compare)'
+assert run("misfiled", *options) == (0, [warning.format(store, misfiled[store]) for store in STORES])
+assert filecmp.cmp("out", "expected", shallow=False), "the filed summaries changed the extract"

@@ -84,6 +84,14 @@ for handed_over in piped piped_layout both_piped through_named_pipe through_dele
   cmp printed "$expected"
 done
 
+# A report gets the same care. A pipe can't be read twice, but every store is still found.
+piped_report() { cat register | "$PROGRAM" /dev/stdin --layout layout --compare "$@"; }
+expect_exit 2 piped_report --out register
+cmp register "$examples/december.txt"
+expect_exit 0 piped_report --out new-report
+[ "$(cat new-report)" = "|LINE|STORE|CODE|GROUP|FIELD|FILED|REBUILT|DIFFERENCE|PARENT|" ]
+[ ! -s err ]
+
 # It's still the register's own name if standard output leads there too.
 piped_to_both() { piped --out register >> register; }
 expect_exit 2 piped_to_both
@@ -117,7 +125,8 @@ cmp appended "$expected"
 # Whichever stream leads to an input, and however the run would have ended, no input changes.
 for input in register link hard-link layout; do
   for streams in ">> $input" "2>> $input" ">> $input 2>&1" "2<> $input"; do
-    for options in "" "--store 404" "--out register" "--out /dev/stderr" "--out nowhere/saved"; do
+    for options in "" "--store 404" "--out register" "--out /dev/stderr" "--out nowhere/saved" \
+      "--compare" "--compare --out register"; do
       eval "extract register $options $streams" > out 2> err || true
       cmp register "$examples/december.txt" && cmp layout "$examples/chain.layout" ||
         { echo "an input was changed by: extract register $options $streams"; exit 1; }

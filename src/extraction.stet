@@ -12,16 +12,23 @@ import ./summaries { Omission }
 // A record's text, and the name of the store that it belongs to.
 spec data Selected { text: List<u8>, store: List<u8>? }
 
-// The records of the chosen stores and of the whole chain, apart from the register's summaries.
-spec fn selected(entries: [Entry], chosen: Set<List<u8>>) -> [Selected] {
+// The records of the wanted stores and of the whole chain. They're the register's rows of this
+// summary, or else all that aren't any summary's.
+spec fn selected(entries: [Entry], wanted: Set<List<u8>>?, summary: Code?) -> [Selected] {
   last = entries.last() else return []
-  earlier = selected(entries[..entries.size - 1], chosen)
+  earlier = selected(entries[..entries.size - 1], wanted, summary)
   store = selection.store_at(entries, last.depth())
-  if last.kind.summary is not none or store is some(name) and not chosen.has(name) {
-    return earlier
-  }
-
+  if last.kind.summary.map(_ => last.kind.code) != summary { return earlier }
+  if store is some(name) and wanted is some(names) and not names.has(name) { return earlier }
   earlier + [Selected { text: last.text, store }]
+}
+
+spec fn are_numbered(records: [Record], chosen: Set<List<u8>>) -> Bool {
+  every record in records { if record.store is some(position) { position < chosen.size } }
+}
+
+spec fn rows_in(filed: Map<Code, List<Record>>, summary: Code) -> [Record] {
+  if filed.get(summary) is some(rows) { rows } else { [] }
 }
 
 spec fn as_selected(record: Record, chosen: Set<List<u8>>) -> Selected {
@@ -38,7 +45,14 @@ pub type Extraction {
 }
   // It holds every record of the chosen stores, unchanged and in order, and none of another store.
   claim @records.map(record => as_selected(record, @selection.chosen))
-    == selected(@selection.seen, @selection.chosen)
+    == selected(@selection.seen, @selection.wanted(), none)
+  // The same goes for the rows that were filed.
+  claim every summary: Code {
+    rows_in(@filed, summary).map(record => as_selected(record, @selection.chosen))
+      == selected(@selection.seen, @selection.wanted(), summary)
+  }
+  claim are_numbered(@records, @selection.chosen)
+  claim every summary: Code { are_numbered(rows_in(@filed, summary), @selection.chosen) }
 
 // With no list of stores, it chooses them all.
 pub fn Extraction.new(
@@ -50,6 +64,7 @@ pub fn Extraction.new(
     result.selection.chosen.has(name) == (stores else []).has(name)
   }
 
+  claim result.selection.chooses_all == (stores is none)
   claim result.selection.seen.is_empty()
 
   Extraction { layout, checker: Checker(ignores_counts), selection: Selection(stores) }
@@ -57,7 +72,8 @@ pub fn Extraction.new(
 
 // Other stores' records are dropped here, so memory grows with the extract and not the register.
 pub fn Extraction.add(edit self, line: [u8]) {
-  claim identical(@layout, old @layout) and identical(@selection.chosen, old @selection.chosen)
+  claim identical(@layout, old @layout)
+  claim identical(@selection.wanted(), (old @selection).wanted())
 
   // The selection sees each of the register's records once, as the kind that its code names.
   spec earlier = old @selection.seen
@@ -88,7 +104,7 @@ pub fn Extraction.add(edit self, line: [u8]) {
   if kind.summary is none {
     @records.push(record)
   } else {
-    @filed.get_or_insert(code, []).push(record)  // It's rebuilt at the end, and then compared.
+    @filed.get_or_insert(kind.code, []).push(record)  // It's rebuilt at the end, and then compared.
   }
 }
 

@@ -59,6 +59,10 @@ spec fn is_near_miss(chosen: Set<List<u8>>, name: [u8]) -> Bool {
     and any other in chosen.keys() { other.trim_chars(padding) == name.trim_chars(padding) }
 }
 
+spec fn names_other_store(entry: Entry, chosen: Set<List<u8>>) -> Bool {
+  entry.kind.store_field is some(index) and not chosen.has(lines.field_of(entry.text, index))
+}
+
 pub type Selection {
   pub readonly chosen: Set<List<u8>>,
   pub readonly chooses_all: Bool,  // Each store is then chosen as it first appears.
@@ -72,14 +76,20 @@ pub type Selection {
     @unpadded.has(name) == any other in @chosen.keys() { other.trim_chars(padding) == name }
   }
   claim every depth, owner in @open_owners { stands_for(owner, @chosen, store_at(@seen, depth)) }
+  claim every owner in @open_owners { not @has_every_store or owner is not :other_store }
   claim is_nested(@seen)
   claim if @seen.last() is some(last) { @open_owners.size == last.depth() + 1 }
+  claim @has_every_store == not any entry in @seen { names_other_store(entry, @chosen) }
+  claim @has_every_store or not @chooses_all
   // No record is left out just because its store's name is padded differently.
   claim every entry in @seen {
     if entry.kind.store_field is some(index) {
       not is_near_miss(@chosen, lines.field_of(entry.text, index))
     }
   }
+
+// The stores that were asked for, or none if they all were.
+pub spec fn Selection.wanted(self) -> Set<List<u8>>? { if @chooses_all { none } else { @chosen } }
 
 // With no list of stores, it chooses them all.
 pub fn Selection.new(stores: [List<u8>]?) -> Selection {
@@ -91,10 +101,13 @@ pub fn Selection.new(stores: [List<u8>]?) -> Selection {
 // Give it each record in order, once its nesting has been checked.
 pub fn Selection.owner_of(edit self, kind: Kind, line: [u8], line_number: Int) -> Owner {
   require kind.depth() <= @open_owners.size
-  claim identical(@chosen, old @chosen)
+  claim identical(@wanted(), (old self).wanted())
+  claim (old @chosen).keys().is_prefix_of(@chosen.keys())
+  claim if fails { identical(@chosen, old @chosen) }
   claim fails
     == if kind.store_field is some(index) {
-      lines.field_of(line, index).is_empty() or is_near_miss(@chosen, lines.field_of(line, index))
+      name = lines.field_of(line, index)
+      name.is_empty() or not @chooses_all and is_near_miss(@chosen, name)
     } else {
       false
     }
@@ -102,6 +115,7 @@ pub fn Selection.owner_of(edit self, kind: Kind, line: [u8], line_number: Int) -
   claim @seen == if succeeds { old @seen + [Entry { kind, text: line }] } else { old @seen }
   claim if succeeds {
     stands_for(result, @chosen, store_at(@seen, kind.ancestors.size))
+      and not (@chooses_all and result is :other_store)
   }
 
   var owner = @open_owners[..kind.depth()].last() else :chain

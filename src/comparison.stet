@@ -14,6 +14,13 @@ pub data Comparison {
 
 // A summary that was filed for the whole chain can't be compared with only some stores' sums.
 pub fn Comparison.leaves_out(self, kind: Kind) -> Bool {
+  claim result
+    == (not @has_every_store
+      and kind.summary is some(rule)
+      and not @layout.belongs_to_stores(kind)
+      and @layout.kinds.get(rule.source) is some(source)
+      and @layout.belongs_to_stores(source))
+
   summary = kind.summary else return false
   not @has_every_store
     and not @layout.is_per_store(kind)

@@ -24,7 +24,9 @@ spec fn selected(entries: [Entry], wanted: Set<List<u8>>?, summary: Code?) -> [S
 }
 
 spec fn are_numbered(records: [Record], chosen: Set<List<u8>>) -> Bool {
-  every record in records { if record.store is some(position) { position < chosen.size } }
+  every record in records {
+    if record.store is some(position) { position < chosen.size }
+  }
 }
 
 spec fn rows_in(filed: Map<Code, List<Record>>, summary: Code) -> [Record] {
@@ -120,6 +122,12 @@ pub fn Extraction.finish(take self) -> Extracted {
 
   claim if succeeds {
     every record in result.records { layout.rebuilds(record.code) or given.has(record) }
+  }
+
+  // The comparison gets just the rows that were filed, and knows whether any store was left out.
+  claim if succeeds {
+    identical(result.comparison.filed, old @filed)
+      and result.comparison.has_every_store == (old @selection).has_every_store
   }
 
   // Nothing is extracted unless the checker reached the register's end.

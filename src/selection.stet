@@ -89,7 +89,9 @@ pub type Selection {
   }
 
 // The stores that were asked for, or none if they all were.
-pub spec fn Selection.wanted(self) -> Set<List<u8>>? { if @chooses_all { none } else { @chosen } }
+pub spec fn Selection.wanted(self) -> Set<List<u8>>? {
+  if @chooses_all { none } else { @chosen }
+}
 
 // With no list of stores, it chooses them all.
 pub fn Selection.new(stores: [List<u8>]?) -> Selection {

@@ -69,3 +69,8 @@ test "a plain total's row of zeros is a rebuilt group, and so comes first" {
     "|5||E100|LABEL=OLD|TAX|1,00|0,00|-1,00|E001|0|",
   ]
 }
+
+test "the lowest and the highest sums that an extract can have are compared" {
+  sum = each("-9223372036854,775808", "9223372036854,775807")
+  expect reported(totals, "C100|1|{sum}", "1") == ["|4||C900||TAX|0,00|{sum}|{sum}|C001|0|"]
+}

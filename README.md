@@ -2,7 +2,8 @@
 
 Extracts chosen stores from a pipe-delimited sales register in the style of Brazil's SPED files. The
 result is a complete, smaller register. It has those stores' records, exactly the definitions that
-they need, summaries worked out afresh, and a closing census of its own lines.
+they need, summaries worked out afresh, and a closing census of its own lines. With
+`--compare`, it reports where the summaries that were filed differ from those.
 
 Build it with `stet build`, which writes tmp/main. Then:
 
@@ -21,15 +22,19 @@ register's. If the register has both `003` and `003 `, choosing just one is refu
 
 The register or the layout may be a pipe, such as /dev/stdin. A pipe doesn't say which file it comes
 from, so then `--out` has to be a new file or a device. Otherwise it replaces any file but an input.
+Nor can the program tell when the shell appends a piped run's output to the register:
+`cat register | tmp/main /dev/stdin ... >> register` adds to the register, and so does `2>>`.
 
 | Exit code | Meaning |
 |-|-|
 | 1 | The register is damaged, lacks a chosen store, or has another store whose name differs from a chosen one's only by spaces or tabs at the ends. Nothing is written. |
 | 2 | The options or the layout are wrong, the output or standard error is one of the inputs, `--out` exists and an input is piped, or a file can't be read. Nothing is written. |
-| 3 | The extract couldn't be written. |
+| 3 | The extract or the report couldn't be written. |
+| 4 | `--compare` wrote its report, which has differences. |
 
-The register is read once, and only the extract and the shared definitions are held in memory. Two
-of 50 stores from a register of 830 MB took 4 seconds and 200 MB. All 50 took 40 seconds and 3.5 GB.
+The register is read once. Only the extract, the shared definitions, the chosen stores' and the
+chain's filed summaries, and any report are held in memory. Two of 50 stores from a register of
+810 MB took 4 seconds and 210 MB. All 50 took a minute and 3.8 GB, and so did comparing them.
 
 ## The register
 Each line looks like `|C170|ARROZ|2|14,00|`. The first character of its code names its block. The
@@ -69,6 +74,44 @@ for each such summary and store, or just one for a summary of no store:
 
     store-extract: warning: store "003" has no E010, so E110 leaves out its C170 records
 
+## Comparing with what was filed
+    tmp/main examples/december.txt --layout examples/chain.layout --compare
+
+That writes a report in place of the extract, with the same line endings and the same care over
+`--out`. It covers the stores that you choose, or every store if there's no `--store`. The exit code
+is 0 if nothing differs, and otherwise 4. Whatever refuses the extract refuses the report, and the
+warnings above are still given. The report has this heading, and a line for each sum that differs:
+
+    |LINE|STORE|CODE|GROUP|FIELD|FILED|REBUILT|DIFFERENCE|PARENT|
+    |40|003|C190|CFOP=5102 RATE=18,00|TAX|4,64|0,00|-4,64|C100|1||00|3001|05122026|25,80|
+
+| Column | Meaning |
+|-|-|
+| LINE, PARENT | The parent's line number in the register, and that line as it was filed, with all its fields. A summary that's under no record has its block's opener as its parent. |
+| STORE | The parent's store, or empty for a summary of no store. |
+| CODE, FIELD | The summary's code, and the sum's name in it. |
+| GROUP | NAME=value for each of the summary's fields that isn't a sum. |
+| FILED, REBUILT | The total of the group's filed rows, and what the extract says. A row that one side lacks counts as zeros. |
+| DIFFERENCE | REBUILT less FILED. |
+
+Rows are compared under each parent in the extract, canceled or not, and are matched by their columns
+that aren't sums. A `number(...)` matches by value if it can be read. All else, fixed text too,
+matches byte for byte. Sums are compared exactly, and filed totals and differences have no size
+limit. A filed sum that isn't an amount, such as `14.00` or a single one above about 9.2 trillion,
+always differs. FILED then has the group's first such text, and DIFFERENCE is empty.
+
+Lines are ordered by LINE, then by the layout's order of summaries, then by group, and then by field.
+Rebuilt groups come first, in the extract's order, and then the others as they were filed.
+
+A summary that belongs to no store, but whose source does, was filed for the whole chain. It's
+compared only when every store in the register is chosen. Otherwise `--compare` says so on standard
+error, and that isn't a difference.
+
+An ordinary extraction compares too. It writes the same extract and exits with 0, but after any other
+warnings it gives one for each summary and store that has differences:
+
+    store-extract: warning: C190 of store "003" differs from what was filed in 2 sums (see --compare)
+
 ## What's proved, and what's tested
 Each stage is proved for every input, in the runs where it doesn't refuse or panic.
 
@@ -79,7 +122,8 @@ Each stage is proved for every input, in the runs where it doesn't refuse or pan
 | Summaries | Given those sums, each parent has a row for each of its own groups, with the sums in their columns, and no other rows but a plain total's zeros. Just the sums that have no parent are left over, and each store's, or the chain's, is listed for a warning. | Only tested: that every summary is rebuilt from its sums, the order of its rows and their place among their siblings, and that a row has its key's text in each of its other columns. So is gathering those lists and printing their warnings. |
 | Definitions | Just the definitions that are needed, directly or indirectly, are kept, each with all that's under it. Whatever the kept records refer to, they define exactly once. It only refuses a needed definition that's missing or repeated. | A record under a definition is taken to belong to the latest one. That the summaries are there first, to have their needs met, is only tested. |
 | Counts | Among the finished lines, the census lists each code once with its exact count, including its own lines. 9990 and 9999 are right. Each block ends in one closer that counts its lines, and each opener says whether its block is empty. | Printing those lines with their endings is only tested. So is that a block never comes in two pieces. |
-| Files | Apart from what it prints, the only file that the program changes is the one that `--out` names, and only after it has read the register without a fault and found that they're different files. Unless it only prints help, it exits with 0 only if the extract was written. | Only tested: that a save is whole or absent, that `--out` isn't the layout, that it replaces no file when an input is piped, and that standard output and standard error aren't inputs. |
+| Comparing | The filed rows that are kept are just the chosen stores' and the chain's. A summary is left out just if it's the whole chain's and the register names a store that wasn't chosen. Given one parent's filed and rebuilt rows, each figure that differs is found once and no other is, with both exact totals, or with the first filed text that isn't an amount. | Only tested: finding each parent's rows, the order of the differences, subtracting and printing them, counting them for the warnings, and choosing between exit codes 0 and 4. The claims take reading and printing an amount as right. |
+| Files | Apart from what it prints, the only file that the program changes is the one that `--out` names, and only after it has read the register without a fault and found that they're different files. Unless it only prints help, it exits with 0 or 4 only if the extract or the report was written. | Only tested: that a save is whole or absent, that `--out` isn't the layout, that it replaces no file when an input is piped, and that standard output and standard error aren't inputs. |
 
 The rules that the claims use are in src/selection.stet, src/extraction.stet, src/layout.stet and
 src/*_rules.stet. `stet prove --list-claims` lists the claims.
@@ -91,10 +135,12 @@ chosen store is there, and that a sound register is accepted.
 
 Checked on every run, by a panic: no record that's selected or added up skips a level of nesting, none
 of the register's own summaries is still there when they're rebuilt, and none of its closers or
-census lines reaches the writer. Nor does a summary in its source's own block lack a parent.
+census lines reaches the writer. Nor does a summary in its source's own block lack a parent, and
+each rebuilt sum that's read for a comparison is an amount.
 
 Whole extracts are compared with a plain model on generated registers, which have canceled receipts
 and items, near-miss statuses, either encoding, and records two levels under a receipt or a
 definition. A second model checks a register of a million lines, and a third the warnings, on
-registers that lack any of their summaries' parents. Saving is tried with simulated kills, power
-cuts and disk failures.
+registers that lack any of their summaries' parents. A fourth checks whole reports and the warnings
+of differences, on registers whose filed rows are missing, repeated, respelled or unreadable. Saving
+is tried with simulated kills, power cuts and disk failures.

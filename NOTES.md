@@ -1,7 +1,8 @@
 # Notes
 
 ## Open questions
-- **Is a single filed figure of more than about 9.2 trillion an amount?** Filed totals and differences have no size limit, but an amount has one. So such a figure is reported as it was filed, with an empty DIFFERENCE. Rows that only add up to more than that get their exact total.
+- **Should `--omit` always refuse a definition, or a record that a store's can be under?** The ticket doesn't name them, and leaving them out can break rules 1 and 2. They're refused, with exit code 2, just when this extract would lose a chosen store's record or a definition that it needs. So the same `--omit` may work for one store or month, and not for another.
+- **Should a summary go when its source is omitted?** It stays unless it's omitted too, and by rule 3 it adds up what's left, which is nothing. So a plain total says 0,00, there's a warning that it differs, and `--compare` shows the figure that was filed.
 
 ## Rules that must always hold
 1. The extract has every record of the chosen stores, unchanged and in order, and no record of another store.
@@ -10,15 +11,22 @@
 4. A canceled receipt stays listed, but adds nothing to any sum.
 5. The closing census counts every line exactly, including its own.
 6. A run that fails leaves no extract or report that looks complete, and no run changes the register, unless it's piped in and the shell appends the run's output to it. `--out` never replaces it, however it was handed over.
-7. An uncanceled record of a chosen store reaches every summary that's made from its kind, or there's a warning that it didn't.
+7. An uncanceled record of a chosen store reaches every summary that's made from its kind and isn't omitted, or there's a warning that it didn't.
 8. The report has every figure of a compared summary that the extract changes, and no other. Where FILED is an amount, FILED plus DIFFERENCE is what the extract says.
 9. An extraction warns of differences just when `--compare` would find some for those stores.
 10. Comparing never changes an extract, and never refuses a run. Whatever refuses the extract refuses the report.
 11. Other stores' records aren't held in memory, and their amounts aren't read.
+12. An extract never has a record whose code was omitted, or one that was under such a record.
+13. Without `--omit`, every extract, report and warning is as it was before there was that option.
 
 ## Other rules
 - A register has the frame of Brazil's SPED files, and a layout has our own format, as README.md describes them.
-- Records that belong to no store are copied as they are, even a total for the whole chain that the layout doesn't call a summary.
+- Records that belong to no store are copied as they are unless they're omitted, even a total for the whole chain that the layout doesn't call a summary.
+- An omitted line is checked for its nesting and number of fields, and counts toward the register's own totals. Its amounts aren't read, and it needs no definitions, so one that only it referred to is dropped.
+- An omitted summary, or one under an omitted record, isn't worked out, written, compared or warned of. So it can't refuse a run, by a second parent or by an amount that only it would read.
+- What's under a definition can be omitted, and the definition is kept without it.
+- A code that names a store or is under one can't be omitted, even if the register doesn't use it.
+- A store that wasn't chosen is still in the register if it's named only under an omitted record.
 - A register whose own counts are wrong is refused, unless the user passes `--ignore-counts`.
 - A canceled receipt keeps its items, so the extract has their definitions too. Their amounts aren't read, but its filed summaries' are.
 - A receipt's own fields, such as its total, are never recomputed.
@@ -31,7 +39,7 @@
 - With nothing to add up, a summary has no rows, unless it groups by nothing. Then it has one row of zeros.
 - A summary in a different block from its source can have only one parent record for each store, or one in all if it belongs to no store. A second is refused, since it would report the same sales twice.
 - A summary has one source, which can't be the header, a definition or another summary. Nothing can be under a summary.
-- An amount has a decimal comma, no thousands separators, at most six places, and a size below about 9.2 trillion, as does a sum. An empty one is zero. Nothing is rounded, and sums are written with two places, or more if they need them.
+- An amount has a decimal comma, no thousands separators, at most six places, and a size below about 9.2 trillion, as does a sum. A single filed figure above that isn't an amount, and is reported as it was filed. An empty amount is zero. Nothing is rounded, and sums are written with two places, or more if they need them.
 - A definition that's missing or given twice is an error only if the extract needs it.
 - Definitions don't nest, nor do stores. A record that belongs to no store can't refer to a store's own definition.
 - Every line has to match the layout's codes, nesting and number of fields, even in a store that wasn't chosen. A record that should name a store and doesn't is refused.

@@ -35,8 +35,28 @@ pub type FixedText = Text where it.is_ascii()
 // A field of the source, or of the record that it's under at this depth.
 pub data FieldAt { depth: Size, field: Size }
 
-// The kinds are in the order of the layout's file. They include every block's opener.
-pub data Layout { kinds: Map<Code, Kind> }
+pub data Layout {
+  // These are in the order of the layout's file. They include every block's opener.
+  kinds: Map<Code, Kind>,
+  // Each code that this run leaves out, with the one that was named: its own, or one it's under.
+  omitted: Map<Code, Code> = Map(),
+}
+
+pub data CantOmit { name: List<u8>, reason: Text }
+
+// Leaves out the records with this code, and all that's under them.
+pub fn Layout.omit(edit self, name: [u8]) {
+  named = Code.read(name) else fail CantOmit { name, reason: "it isn't a record code" }
+  kind = @kinds.get(named) else fail CantOmit { name, reason: "the layout doesn't declare it" }
+  if kind.depth() == 0 {
+    fail CantOmit { name, reason: "it's part of the register's frame" }
+  }
+
+  if @is_per_store(kind) { fail CantOmit { name, reason: "it belongs to a store" } }
+  for code, inner in @kinds {
+    if code == named or inner.ancestors.has(named) { @omitted[code] = named }
+  }
+}
 
 pub fn Kind.depth(self) -> Size { @ancestors.size }
 

@@ -36,7 +36,7 @@ pub fn Comparison.each_difference(
   handle: fn(Record, Difference),
 ) {
   summary = kind.summary else return
-  if @leaves_out(kind) { return }
+  if @layout.omitted.has(kind.code) or @leaves_out(kind) { return }
   parent_code = kind.ancestors.last() else panic("a summary is under a record or an opener")
   var filed: [Record] = if @filed.get(kind.code) is some(rows) { rows[..] } else { [] }
   for at, parent in extract {

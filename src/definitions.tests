@@ -101,3 +101,14 @@ test "a store's own definitions may be at any depth under its record" {
   expect extracted(layout, "0140|1 0145|a 0200|x 0140|2 0145|b 0200|x C100|2|x", "1 2")
     == "0140|1 0145|a 0140|2 0145|b 0200|x C100|2|x"
 }
+
+test "an omitted record needs no definitions, even one that's missing" {
+  layout = "{shared_catalog}\nrecord H010 has PRODUCT\nrefers PRODUCT to 0200"
+  records = "0190|KG 0200|flour|KG 0200|bread| C100|1| C170|bread H010|flour H010|salt"
+  expect extracted(layout, records, "1", omit: "H010") == "0200|bread| C100|1| C170|bread"
+}
+
+test "a definition is kept without what's omitted under it, or what only that needed" {
+  records = "0200|flour| 0200|bread| 0210|flour C100|1| C170|bread"
+  expect extracted(shared_catalog, records, "1", omit: "0210") == "0200|bread| C100|1| C170|bread"
+}

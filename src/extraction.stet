@@ -72,7 +72,8 @@ pub fn Extraction.new(
   Extraction { layout, checker: Checker(ignores_counts), selection: Selection(stores) }
 }
 
-// Other stores' records are dropped here, so memory grows with the extract and not the register.
+// Other stores' records and omitted ones are dropped here, so memory grows with the extract and not
+// the register.
 pub fn Extraction.add(edit self, line: [u8]) {
   claim identical(@layout, old @layout)
   claim identical(@selection.wanted(), (old @selection).wanted())
@@ -101,6 +102,8 @@ pub fn Extraction.add(edit self, line: [u8]) {
     :chosen_store(position) => position
     :other_store => return
   }
+
+  if store is none and @layout.omitted.has(code) { return }
 
   record = Record(code, line, line_number, store)
   if kind.summary is none {

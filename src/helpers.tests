@@ -23,6 +23,12 @@ fn register_of(records: Str) -> List<Text> {
   register + ["|{lines.closer_of(block)}|0|", "|9001|0|", "|9990|0|", "|9999|0|"]
 }
 
+fn layout_of(text: Str, omit: Str) -> Layout {
+  var layout = layout_file.parse("record 0000 has\n{text}")
+  for code in omit.words() { layout.omit(code) }
+  layout
+}
+
 fn extraction_of(layout: Layout, register: [Text], stores: Str) -> Extraction {
   var extraction = Extraction(layout, stores.words().map(store => copy store.bytes), true)
   for line in register { extraction.add(line) }
@@ -31,9 +37,9 @@ fn extraction_of(layout: Layout, register: [Text], stores: Str) -> Extraction {
 
 // Extracts stores from records in the form that register_of takes. The answer has the same form, or
 // says why it failed.
-pub fn extracted(layout: Str, records: Str, stores: Str) -> Text {
+pub fn extracted(layout: Str, records: Str, stores: Str, omit: Str = "") -> Text {
   register = register_of(records)
-  parsed = layout_file.parse("record 0000 has\n{layout}")
+  parsed = layout_of(layout, omit)
   extraction = extraction_of(parsed, register, stores)
   kept = extraction.finish() catch e {
     return match e {
@@ -49,9 +55,8 @@ pub fn extracted(layout: Str, records: Str, stores: Str) -> Text {
 }
 
 // Returns the lines of the report after its heading, and then what's said of uncompared summaries.
-pub fn reported(layout: Str, records: Str, stores: Str) -> List<Text> {
-  parsed = layout_file.parse("record 0000 has\n{layout}")
-  kept = extraction_of(parsed, register_of(records), stores).finish()
+pub fn reported(layout: Str, records: Str, stores: Str, omit: Str = "") -> List<Text> {
+  kept = extraction_of(layout_of(layout, omit), register_of(records), stores).finish()
   report.lines_of(kept.comparison, kept.records)[1..].map(line => line.utf8_lossy())
     + report.of_uncompared(kept.comparison)
 }

@@ -74,3 +74,14 @@ test "the lowest and the highest sums that an extract can have are compared" {
   sum = each("-9223372036854,775808", "9223372036854,775807")
   expect reported(totals, "C100|1|{sum}", "1") == ["|4||C900||TAX|0,00|{sum}|{sum}|C001|0|"]
 }
+
+test "an omitted summary isn't compared or mentioned, and lines keep the register's numbers" {
+  register = "0140|2 C100|1|5 C900|6 E100|ALL|x H010|1"
+  expect reported(totals, register, each("1", "1 2"), omit: "C900 E100")
+    == ["|12||H020||VALUE|0,00|1,00|1,00|H001|0|"]
+}
+
+test "a summary of omitted records is compared as the extract has it" {
+  expect reported(totals, "C100|1|0 H010|1 H020|1", "1", omit: "H010")
+    == ["|7||H020||VALUE|1,00|0,00|-1,00|H001|0|"]
+}

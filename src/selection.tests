@@ -79,3 +79,24 @@ test "only spaces and tabs are padding" {
   other = each("\r", "\u{b}", "\u{c}", "\u{a0}", "\u{0}", "0", "_")
   expect refused_line(["003{other}", "{other}003", " 003{other} "], ["003"]) is none
 }
+
+test "an omitted record goes with all that's under it, and the records around it stay" {
+  layout = "{sections}\nrecord H005 has DAY\nrecord H010 under H005 has VALUE"
+  records = "0100|Ana C010|1 C100|a C900|n C010|1 H005|1 H010|5 H005|2 H010|6"
+  expect extracted(layout, records, "1", omit: "H005 C900") == "0100|Ana C010|1 C100|a C010|1"
+  expect extracted(layout, records, "1", omit: "H010 0100")
+    == "C010|1 C100|a C900|n C010|1 H005|1 H005|2"
+}
+
+test "an omitted line is still checked for its nesting and its fields" {
+  layout = "{sections}\nrecord H005 has DAY\nrecord H010 under H005 has VALUE"
+  expect extracted(layout, "C010|1 H010|5", "1", omit: "H005") fails BadRegister {
+    message: "H010 has to be under a H005",
+    ..,
+  }
+
+  expect extracted(layout, "C010|1 H005|1 H010", "1", omit: "H005") fails BadRegister {
+    message: "H010 should have 1 field, but has 0",
+    ..,
+  }
+}

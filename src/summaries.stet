@@ -31,7 +31,7 @@ pub fn add_all(
   }
 
   for _, kind in layout.kinds {
-    if kind.summary is some(summary) {
+    if kind.summary is some(summary) and not layout.omitted.has(kind.code) {
       var totals = add_up(layout, kind, summary, records)
       records = with_rows(layout, kind, summary, edit totals, records)
       omissions.append(omissions_of(kind, totals))

@@ -130,3 +130,32 @@ test "a status that's only like a canceled one doesn't cancel" {
   kept = "C100|1|{each("021", "102", "0", "2", "", "0203")}|5 C170||{each("SN", "NS", "s")}|5"
   expect extracted(with_cancellations, kept, "1") == "{kept} C190||5,00 C800|5,00 C810|5,00"
 }
+
+test "an omitted summary isn't worked out, so it can't refuse the extract" {
+  layout = """
+    record C100 has STORE TAX
+      store STORE
+    record E100 has
+    record E200 under E100 has TAX
+      summarizes C100 as sum(TAX)
+    """
+
+  expect extracted(layout, "C100|1|five E100 E200|5 E100", "1", omit: "E200")
+    == "C100|1|five E100 E100"
+  expect extracted(layout, "C100|1|five E100 E200|5 E100", "1", omit: "E100") == "C100|1|five"
+}
+
+test "a summary of omitted records has nothing to add up" {
+  layout = """
+    record C010 has STORE
+      store STORE
+    record H010 has PLACE VALUE
+    record H020 has PLACE VALUE
+      summarizes H010 as PLACE sum(VALUE)
+    record K010 has VALUE
+      summarizes H010 as sum(VALUE)
+    """
+
+  expect extracted(layout, "C010|1 H010|a|5 H010|b|six H020|a|5 K010|11", "1", omit: "H010")
+    == "C010|1 K010|0,00"
+}

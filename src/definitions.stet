@@ -2,7 +2,7 @@
 part definition_rules, proofs/definitions
 
 import graph
-import ./layout { Layout, Reference }
+import ./layout { CantOmit, Layout, Reference }
 import ./lines { Code }
 import ./records { Record }
 
@@ -233,6 +233,11 @@ fn Catalog.check_references(self, layout: Layout, record: Record) {
     number = @names.position(name) else panic("every reference has been numbered")
     problem = match @defined_on[number][..] {
       [_] => continue
+      [] if layout.omitted.get(name.code) is some(named) => fail CantOmit {
+        name: named.value,
+        reason: "the {record.code} on line {record.line_number} needs the {name.code}"
+          + " {lines.quoted(name.key)}",
+      }
       [] => if name.store is none { "isn't defined" } else { "isn't defined for this store" }
       [first, second, ..] => "is defined on both line {first} and line {second}"
     }

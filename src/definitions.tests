@@ -112,3 +112,30 @@ test "a definition is kept without what's omitted under it, or what only that ne
   records = "0200|flour| 0200|bread| 0210|flour C100|1| C170|bread"
   expect extracted(shared_catalog, records, "1", omit: "0210") == "0200|bread| C100|1| C170|bread"
 }
+
+test "a definition can be omitted only if the extract doesn't need it, even indirectly" {
+  records = "0150|a 0190|KG 0200|flour|KG 0200|bread| 0210|flour C100|1| C170|bread C100|2|a"
+  expect extracted(shared_catalog, records, "1", omit: "0150") == store_1(records)
+  expect extracted(shared_catalog, records, "1", omit: "0200")
+    == `can't omit 0200: the C170 on line 11 needs the 0200 "bread"`
+  expect extracted(shared_catalog, records, "1", omit: "0190")
+    == `can't omit 0190: the 0200 on line 5 needs the 0190 "KG"`
+  expect extracted(shared_catalog, records, "1", omit: "0190 0210")
+    == "0200|bread| C100|1| C170|bread"
+}
+
+test "a record can't be omitted if a needed definition is under it" {
+  layout = """
+    record 0100 has
+    record 0200 under 0100 has CODE
+      defines CODE
+    record C100 has STORE PRODUCT
+      store STORE
+      refers PRODUCT to 0200
+    """
+
+  records = "0100 0200|a C100|1|a C100|2|"
+  expect extracted(layout, records, "1", omit: "0100")
+    == `can't omit 0100: the C100 on line 7 needs the 0200 "a"`
+  expect extracted(layout, records, "2", omit: "0100") == "C100|2|"
+}

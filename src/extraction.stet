@@ -2,7 +2,7 @@
 import ./checker { Checker }
 import ./comparison { Comparison }
 import ./definitions
-import ./layout { Layout }
+import ./layout { CantOmit, Layout }
 import ./lines { Code }
 import ./proofs/lists
 import ./records { Record }
@@ -103,7 +103,14 @@ pub fn Extraction.add(edit self, line: [u8]) {
     :other_store => return
   }
 
-  if store is none and @layout.omitted.has(code) { return }
+  if @layout.omitted.get(code) is some(named) {
+    position = store else return
+    whose = lines.quoted(@selection.chosen.key_at(position))
+    fail CantOmit {
+      name: named.value,
+      reason: "the {code} of store {whose} on line {line_number} is under it",
+    }
+  }
 
   record = Record(code, line, line_number, store)
   if kind.summary is none {

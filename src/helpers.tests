@@ -1,6 +1,6 @@
 import ./checker { BadRegister }
 import ./extraction { Extraction }
-import ./layout { Layout }
+import ./layout { CantOmit, Layout }
 import ./layout_file
 import ./lines
 import ./report
@@ -44,6 +44,7 @@ pub fn extracted(layout: Str, records: Str, stores: Str, omit: Str = "") -> Text
   kept = extraction.finish() catch e {
     return match e {
       BadRegister(bad) => "{register[bad.line_number - 1]}: {bad.message}"
+      CantOmit(bad) => "can't omit {bad.name.utf8_lossy()}: {bad.reason}"
       UnknownStore(store) => "no store {lines.quoted(store.name)}"
     }
   }

@@ -5,6 +5,7 @@ import io
 import system
 import ./checker { BadRegister }
 import ./extraction { Extracted, Extraction }
+import ./layout { CantOmit }
 import ./layout_file { BadLayout }
 import ./lines
 import ./report as reports
@@ -159,6 +160,7 @@ fn main() -> u8 {
       BadRegister(bad) => report(1, "{options.register}:{bad.line_number}: {bad.message}")
       UnknownStore(store) => report(1, "{options.register} has no store {lines.quoted(store.name)}")
       BadLayout(bad) => report(2, "{options.layout}:{bad.line_number}: {bad.message}")
+      CantOmit(bad) => report(2, "can't omit {lines.quoted(bad.name)}: {bad.reason}")
       OutputIsInput(_) => report(2, "--out names one of the input files")
       OutputMayBeInput(_) => report(2, "--out names a file that exists, and may be the piped input")
       PrintsToInput(_) => report(2, "standard output is one of the input files")

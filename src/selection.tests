@@ -1,5 +1,6 @@
 import ./checker { BadRegister }
 import ./helpers { extracted }
+import ./layout { CantOmit }
 
 const sections = """
   record 0100 has ACCOUNTANT
@@ -99,4 +100,24 @@ test "an omitted line is still checked for its nesting and its fields" {
     message: "H010 should have 1 field, but has 0",
     ..,
   }
+}
+
+test "a record can't be omitted if a chosen store's is under it" {
+  layout = """
+    record C010 has STORE
+      store STORE
+    record H005 has DAY
+    record H006 under H005 has
+    record H010 under H006 has STORE
+      store STORE
+    record H011 under H010 has VALUE
+    """
+
+  records = "C010|1 C010|2 H005|1 H006 H010|2 H011|5"
+  expect extracted(layout, records, "1 2", omit: each("H005", "H006")) fails CantOmit {
+    reason: `the H010 of store "2" on line 11 is under it`,
+    ..,
+  }
+
+  expect extracted(layout, records, "1", omit: "H005") == "C010|1"
 }

@@ -17,6 +17,7 @@ data Options {
   register: cli.File,
   layout: cli.File,     // the file that describes the register's records
   stores: List<Text>,   // a store to extract
+  omit: List<Text>,     // leave out the chain's records with this code, and all that's under them
   out: cli.File?,       // write here, and not to standard output
   compare: Bool,        // report the filed summaries that differ (all stores' if no --store)
   ignore_counts: Bool,  // accept a register whose own line counts are wrong
@@ -26,6 +27,7 @@ Options is cli.Cli {
   register as "REGISTER",
   layout as "-l --layout FILE",
   stores as "-s --store ID",
+  omit as "--omit CODE",
   out as "-o --out FILE"
 }
 
@@ -50,7 +52,8 @@ fn read_output(options: Options) -> Output {
     fail PrintsToInput {}
   }
 
-  layout = layout_file.parse(layout_file.decode(io.read(options.layout.path())))
+  var layout = layout_file.parse(layout_file.decode(io.read(options.layout.path())))
+  for code in options.omit { layout.omit(system.raw_name_bytes(code)) }
   stores = options.stores.map(store => system.raw_name_bytes(store))
   chosen = if stores.is_empty() { none } else { stores[..] }
   var extraction = Extraction(layout, chosen, options.ignore_counts)

@@ -162,6 +162,7 @@ fn model_warnings(compared: [Parent], stores: [Store]) -> List<Text> {
 test "the report and the warnings match the model's" (
   month: Month,
   options: List<Store>,
+  omits_e200: Bool,
   encoding: Encoding,
 ) {
   var chosen = List<Store>()
@@ -169,15 +170,18 @@ test "the report and the warnings match the model's" (
   for store in if options.is_empty() { every_store } else { options } { chosen.push_unique(store) }
   register = month.register()
   compared = register.parents.filter(parent => {
-    if parent.store is some(store) { chosen.has(store) } else { chosen.size == 3 }
+    if parent.store is some(store) {
+      chosen.has(store)
+    } else {
+      chosen.size == 3 and not omits_e200
+    }
   })
 
   names = options.map(store => encoding.encode(store.text))
-  var extraction = Extraction(
-    layout_file.parse(layout_text),
-    if options.is_empty() { none } else { names[..] },
-    ignores_counts: true,
-  )
+  var layout = layout_file.parse(layout_text)
+  if omits_e200 { layout.omit("E200") }
+  var extraction =
+    Extraction(layout, if options.is_empty() { none } else { names[..] }, ignores_counts: true)
 
   for line in register.lines { extraction.add(encoding.encode(line)) }
   extract = extraction.finish()
@@ -186,5 +190,5 @@ test "the report and the warnings match the model's" (
     == compared.flat_map(parent => parent.report_lines())
   expect report.of_differences(extract.comparison, extract.records)
     == model_warnings(compared, chosen)
-  expect report.of_uncompared(extract.comparison).size == Int(chosen.size < 3)
+  expect report.of_uncompared(extract.comparison).size == Int(chosen.size < 3 and not omits_e200)
 }

@@ -1,5 +1,6 @@
 // Compares whole extracts with a slow, plain model that's written from SPEC.md and README.md.
 import ./helpers { Encoding, extracted, reported }
+import ./layout { CantOmit }
 import ./layout_file
 import ./report
 import ./writer
@@ -92,7 +93,20 @@ fn with_census(body: List<Text>) -> List<Text> {
     + ["|9990|{draft.count(line => line.starts_with("|9"))}|", "|9999|{draft.size}|"]
 }
 
-fn register(month: Month, stores: [Id], products: [Id], units: [Id]) -> List<Text> {
+table Omitted | code: Str {
+  ingredients | "0210"
+  measures    | "0211"
+  tax_total   | "E900"
+  fee_total   | "E910"
+}
+
+fn register(
+  month: Month,
+  stores: [Id],
+  products: [Id],
+  units: [Id],
+  omit: [Omitted] = [],
+) -> List<Text> {
   var catalog = units.map(unit => "|0190|{unit}|")
   for id in products {
     product = month.products[id]
@@ -122,8 +136,10 @@ fn register(month: Month, stores: [Id], products: [Id], units: [Id]) -> List<Tex
   }
 
   items = counted_items(receipts)
-  taxes.push("|E900|{money(items.sum(item => Int(item.cents)))}|")
-  taxes.push("|E910|{money(items.flat_map(item => item.fees).sum(fee => Int(fee)))}|")
+  tax = items.sum(item => Int(item.cents))
+  fees = items.flat_map(item => item.fees).sum(fee => Int(fee))
+  if not omit.has(:tax_total) { taxes.push("|E900|{money(tax)}|") }
+  if not omit.has(:fee_total) { taxes.push("|E910|{money(fees)}|") }
   header: List<Text> = ["|0000|Chain|"]
   with_census(header + block("0", catalog, 1) + block("C", sales) + block("E", taxes))
 }
@@ -134,7 +150,14 @@ fn measures_in(product: Product, unit: Id) -> Bool {
   product.unit == unit or product.ingredients.any(ingredient => ingredient.unit == unit)
 }
 
-fn model_extract(month: Month, stores: [Id]) -> List<Text> {
+fn model_extract(take month: Month, stores: [Id], omit: [Omitted]) -> List<Text> {
+  for edit product in month.products {
+    if omit.has(:ingredients) { product.ingredients.clear() }
+    if omit.has(:measures) {
+      for edit ingredient in product.ingredients { ingredient.unit = none }
+    }
+  }
+
   var needed = month.receipts
     .filter(receipt => stores.has(receipt.store))
     .flat_map(receipt => receipt.items.map(item => item.product))
@@ -148,12 +171,19 @@ fn model_extract(month: Month, stores: [Id]) -> List<Text> {
 
   products = everything.filter(id => needed.has(id))
   units = everything.filter(unit => products.any(id => measures_in(month.products[id], unit)))
-  register(month, stores, products, units)
+  register(month, stores, products, units, omit)
 }
 
-fn real_extract(input: [Text], stores: [Id], encoding: Encoding = :utf8) -> List<Text> {
+fn real_extract(
+  input: [Text],
+  stores: [Id],
+  encoding: Encoding = :utf8,
+  omit: [Omitted] = [],
+) -> List<Text> {
   names = stores.map(store => copy "{store}".bytes)
-  var extraction = Extraction(layout_file.parse(layout_text), names, ignores_counts: false)
+  var layout = layout_file.parse(layout_text)
+  for omitted in omit { layout.omit(omitted.code) }
+  var extraction = Extraction(layout, names, ignores_counts: false)
   for line in input { extraction.add(encoding.encode(line)) }
   extract = extraction.finish()
   expect extract.warnings.is_empty()
@@ -166,11 +196,13 @@ test "the extract matches the model's" (
   first: Id,
   others: List<Id>,
   encoding: Encoding,
+  omit: List<Omitted>,
 ) {
   chosen = [first] + others
   input = register(month, everything, everything, everything)
-  expected = model_extract(month, everything.filter(store => chosen.has(store)))
-  expect real_extract(input, chosen, encoding) == expected
+  stores = everything.filter(store => chosen.has(store))
+  expect real_extract(input, chosen, encoding) == model_extract(month, stores, [])
+  expect real_extract(input, chosen, encoding, omit) == model_extract(month, stores, omit)
 }
 
 test "an extract is a sound register, from which one store comes out the same" (
@@ -218,30 +250,62 @@ fn is_accepted(layout: Str) -> Bool {
   true
 }
 
-test "any layout that's accepted can be followed, and a second extraction changes nothing" (
-  proposed: List<(Sample, Rule)>,
-) {
+fn accepted_rules(proposed: [(Sample, Rule)]) -> List<(Sample, Rule)> {
   var rules: List<(Sample, Rule)> = [(:outer_c, :store)]
   for rule in proposed {
     if is_accepted(layout_with(rules + [rule])) { rules.push(rule) }
   }
 
-  layout = layout_with(rules)
-  records = """
-    0100|1|1 0110|1|2 0110|2|1 0100|2|2 0110|1|1
-    C100|1|1 C110|1|1 C111|1|1 C111|2|2 C110|2|2 C120|1|1 C100|2|2 C110|1|1 C111|1|2 C120|2|1
-    E100|1|1 E110|1|1 E110|2|2
-    """
-  once = extracted(layout, records, "1")
+  rules
+}
+
+const sample_records = """
+  0100|1|1 0110|1|2 0110|2|1 0100|2|2 0110|1|1
+  C100|1|1 C110|1|1 C111|1|1 C111|2|2 C110|2|2 C120|1|1 C100|2|2 C110|1|1 C111|1|2 C120|2|1
+  E100|1|1 E110|1|1 E110|2|2
+  """
+
+test "any layout that's accepted can be followed, and a second extraction changes nothing" (
+  proposed: List<(Sample, Rule)>,
+) {
+  layout = layout_with(accepted_rules(proposed))
+  once = extracted(layout, sample_records, "1")
   is_refused = once.starts_with("|")
   if not is_refused {
     expect extracted(layout, once, "1") == once
     expect reported(layout, once, "1").is_empty()
 
     // Each line of a report ends with one of the extract's records, or else with an opener.
-    for line in reported(layout, records, "1").filter(line => line.starts_with("|")) {
+    for line in reported(layout, sample_records, "1").filter(line => line.starts_with("|")) {
       parent = line.split('|').list()[9..].join("|").trim_suffix("|")
       expect once.words().has(parent) or parent.ends_with("001|0")
     }
+  }
+}
+
+test "on any layout, omitting is like deleting by hand, unless the extract can't do without" (
+  proposed: List<(Sample, Rule)>,
+) {
+  (outer, inner) = each((Sample.outer_0, Sample.inner_0), (Sample.outer_e, Sample.inner_e))
+  named = each(outer, inner)
+  gone = [named.code, inner.code]
+  rules = accepted_rules(proposed)
+  layout = layout_with(rules)
+  if rules.has((outer, :store)) or rules.has((inner, :store)) {
+    expect extracted(layout, sample_records, "1", omit: named.code) fails CantOmit { .. }
+    return
+  }
+
+  // With no rule to rebuild it, a deleted summary stays deleted.
+  unbuilt =
+    rules.filter(((owner, rule)) => not (gone.has(owner.code) and rule is :summarizes(_, _)))
+  left = sample_records.words().filter(record => not gone.has(record[..4])).join(" ")
+  by_hand = extracted(layout_with(unbuilt), left, "1")
+  omitting = extracted(layout, sample_records, "1", omit: named.code)
+  if gone.any(code => by_hand.contains("needs the {code}")) {
+    expect omitting.starts_with("can't omit {named.code}: ")
+  } else {
+    // A refusal names the same record, but any line numbers after that have moved.
+    expect omitting.cut(':').0 == by_hand.cut(':').0
   }
 }

@@ -1,6 +1,7 @@
 #!/usr/bin/env python3
 """Extracts two stores, and then all of them, from a large register in Latin-1 with CR LF.
-Then compares its summaries, as they are and with every receipt's tax misfiled.
+Then compares its summaries, as they are and with every receipt's tax misfiled. Last, it omits the
+ingredients and the chain's total.
 
 The argument is the number of receipts for each store. The default makes about a million lines.
 """
@@ -77,12 +78,16 @@ def catalog(stores, products):
             yield f"0210|P{product + 1}|1"
 
 
+def sold_by(stores):
+    return {item[0] for store in stores for _, _, items in receipts(store) for item in items}
+
+
 def needed_by(stores):
-    sold = {item[0] for store in stores for _, _, items in receipts(store) for item in items}
+    sold = sold_by(stores)
     return sold | set(range(min(sold), CHAIN + 1))
 
 
-def write_register(path, stores, products):
+def write_register(path, stores, products, omitted=()):
     counts = Counter()
     with open(path, "w", encoding="latin-1", newline="\r\n") as file:
 
@@ -99,7 +104,8 @@ def write_register(path, stores, products):
         for block, records in ("0", catalog(stores, products)), ("C", sales(stores, taxes)), ("E", taxes):
             put(f"{block}001|0")
             for record in records:
-                put(record)
+                if record[:4] not in omitted:
+                    put(record)
             close(block, 1)
 
         put("9001|0")
@@ -157,3 +163,10 @@ assert filecmp.cmp("out", "report", shallow=False), "the report differs"
 warning = 'store-extract: warning: C190 of store "{}" differs from what was filed in {} sums (see --compare)'
 assert run("misfiled", *options) == (0, [warning.format(store, misfiled[store]) for store in STORES])
 assert filecmp.cmp("out", "expected", shallow=False), "the filed summaries changed the extract"
+
+omit = ["--omit", "0210", "--omit", "E200"]
+write_register("expected", ["007", "031"], sold_by(["007", "031"]), omitted=["0210", "E200"])
+assert run("register", "--store=007", "--store=031", *omit) == (0, [])
+assert filecmp.cmp("out", "expected", shallow=False), "the extract with omitted records differs"
+assert run("misfiled", "--compare", *omit) == (4, [])
+assert filecmp.cmp("out", "report", shallow=False), "omitting changed the report"

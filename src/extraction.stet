@@ -12,14 +12,20 @@ import ./summaries { Omission }
 // A record's text, and the name of the store that it belongs to.
 spec data Selected { text: List<u8>, store: List<u8>? }
 
-// The records of the wanted stores and of the whole chain. They're the register's rows of this
-// summary, or else all that aren't any summary's.
-spec fn selected(entries: [Entry], wanted: Set<List<u8>>?, summary: Code?) -> [Selected] {
+// The records of the wanted stores, and the whole chain's that aren't omitted. They're the
+// register's rows of this summary, or else all that aren't any summary's.
+spec fn selected(
+  layout: Layout,
+  entries: [Entry],
+  wanted: Set<List<u8>>?,
+  summary: Code?,
+) -> [Selected] {
   last = entries.last() else return []
-  earlier = selected(entries[..entries.size - 1], wanted, summary)
+  earlier = selected(layout, entries[..entries.size - 1], wanted, summary)
   store = selection.store_at(entries, last.depth())
   if last.kind.summary.map(_ => last.kind.code) != summary { return earlier }
   if store is some(name) and wanted is some(names) and not names.has(name) { return earlier }
+  if store is none and layout.omits(last.text) { return earlier }
   earlier + [Selected { text: last.text, store }]
 }
 
@@ -47,11 +53,15 @@ pub type Extraction {
 }
   // It holds every record of the chosen stores, unchanged and in order, and none of another store.
   claim @records.map(record => as_selected(record, @selection.chosen))
-    == selected(@selection.seen, @selection.wanted(), none)
+    == selected(@layout, @selection.seen, @selection.wanted(), none)
   // The same goes for the rows that were filed.
   claim every summary: Code {
     rows_in(@filed, summary).map(record => as_selected(record, @selection.chosen))
-      == selected(@selection.seen, @selection.wanted(), summary)
+      == selected(@layout, @selection.seen, @selection.wanted(), summary)
+  }
+  // Of what's omitted, it holds only the chosen stores' records, for which it will refuse.
+  claim every record in @records {
+    record.store is not none or not @layout.omitted.has(record.code)
   }
   claim are_numbered(@records, @selection.chosen)
   claim every summary: Code { are_numbered(rows_in(@filed, summary), @selection.chosen) }
@@ -68,6 +78,7 @@ pub fn Extraction.new(
 
   claim result.selection.chooses_all == (stores is none)
   claim result.selection.seen.is_empty()
+  claim identical(result.layout, old layout)
 
   Extraction { layout, checker: Checker(ignores_counts), selection: Selection(stores) }
 }
@@ -103,14 +114,7 @@ pub fn Extraction.add(edit self, line: [u8]) {
     :other_store => return
   }
 
-  if @layout.omitted.get(code) is some(named) {
-    position = store else return
-    whose = lines.quoted(@selection.chosen.key_at(position))
-    fail CantOmit {
-      name: named.value,
-      reason: "the {code} of store {whose} on line {line_number} is under it",
-    }
-  }
+  if store is none and @layout.omitted.has(code) { return }
 
   record = Record(code, line, line_number, store)
   if kind.summary is none {
@@ -134,6 +138,11 @@ pub fn Extraction.finish(take self) -> Extracted {
     every record in result.records { layout.rebuilds(record.code) or given.has(record) }
   }
 
+  // No record has an omitted code, not even a rebuilt one.
+  claim if succeeds {
+    every record in result.records { not layout.omitted.has(record.code) }
+  }
+
   // The comparison gets just the rows that were filed, and knows whether any store was left out.
   claim if succeeds {
     identical(result.comparison.filed, old @filed)
@@ -145,6 +154,7 @@ pub fn Extraction.finish(take self) -> Extracted {
 
   @checker.finish()
   @selection.finish()
+  @check_stores_are_whole()
 
   // Summaries come first, since they may need definitions too.
   var omissions = List<Omission>()
@@ -168,6 +178,21 @@ pub fn Extraction.finish(take self) -> Extracted {
       has_every_store: @selection.has_every_store,
       filed: take @filed,
     },
+  }
+}
+
+// A store's record may be under one of the chain's, and can be neither dropped nor kept without it.
+fn Extraction.check_stores_are_whole(self) {
+  claim succeeds == every record in @records { not @layout.omitted.has(record.code) }
+
+  for record in @records {
+    position = record.store else continue
+    named = @layout.omitted.get(record.code) else continue
+    whose = lines.quoted(@selection.chosen.key_at(position))
+    fail CantOmit {
+      name: named.value,
+      reason: "the {record.code} of store {whose} on line {record.line_number} is under it",
+    }
   }
 }
 

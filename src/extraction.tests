@@ -291,8 +291,18 @@ test "on any layout, omitting is like deleting by hand, unless the extract can't
   gone = [named.code, inner.code]
   rules = accepted_rules(proposed)
   layout = layout_with(rules)
-  if rules.has((outer, :store)) or rules.has((inner, :store)) {
-    expect extracted(layout, sample_records, "1", omit: named.code) fails CantOmit { .. }
+  if rules.has((outer, :store)) or rules.has((named, :store)) {
+    expect extracted(layout, sample_records, "1", omit: named.code) fails CantOmit {
+      reason: "it belongs to a store",
+      ..,
+    }
+
+    return
+  }
+
+  omitting = extracted(layout, sample_records, "1", omit: named.code)
+  if rules.has((inner, :store)) {
+    expect omitting.starts_with("can't omit {named.code}: the {inner.code} of store \"1\"")
     return
   }
 
@@ -301,7 +311,6 @@ test "on any layout, omitting is like deleting by hand, unless the extract can't
     rules.filter(((owner, rule)) => not (gone.has(owner.code) and rule is :summarizes(_, _)))
   left = sample_records.words().filter(record => not gone.has(record[..4])).join(" ")
   by_hand = extracted(layout_with(unbuilt), left, "1")
-  omitting = extracted(layout, sample_records, "1", omit: named.code)
   if gone.any(code => by_hand.contains("needs the {code}")) {
     expect omitting.starts_with("can't omit {named.code}: ")
   } else {

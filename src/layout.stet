@@ -46,6 +46,23 @@ pub data CantOmit { name: List<u8>, reason: Text }
 
 // Leaves out the records with this code, and all that's under them.
 pub fn Layout.omit(edit self, name: [u8]) {
+  claim identical(@kinds, old @kinds)
+  claim every code: Code {
+    if succeeds {
+      @omitted.has(code)
+        == ((old @omitted).has(code)
+          or @kinds.get(code) is some(kind)
+            and (code.value[..] == name or any outer in kind.ancestors { outer.value[..] == name }))
+    }
+  }
+
+  // Just the chain's own records can be omitted, and not the header or an opener.
+  claim succeeds
+    == (Code.read(name) is some(code)
+      and @kinds.get(code) is some(kind)
+      and not kind.ancestors.is_empty()
+      and not @belongs_to_stores(kind))
+
   named = Code.read(name) else fail CantOmit { name, reason: "it isn't a record code" }
   kind = @kinds.get(named) else fail CantOmit { name, reason: "the layout doesn't declare it" }
   if kind.depth() == 0 {
@@ -56,6 +73,10 @@ pub fn Layout.omit(edit self, name: [u8]) {
   for code, inner in @kinds {
     if code == named or inner.ancestors.has(named) { @omitted[code] = named }
   }
+}
+
+pub spec fn Layout.omits(self, line: [u8]) -> Bool {
+  line is ['|', a, b, c, d, '|', ..] and @omitted.has(Code([a, b, c, d]))
 }
 
 pub fn Kind.depth(self) -> Size { @ancestors.size }

@@ -1,6 +1,5 @@
 import ./checker { BadRegister }
 import ./helpers { extracted }
-import ./layout { CantOmit }
 
 const sections = """
   record 0100 has ACCOUNTANT
@@ -114,10 +113,8 @@ test "a record can't be omitted if a chosen store's is under it" {
     """
 
   records = "C010|1 C010|2 H005|1 H006 H010|2 H011|5"
-  expect extracted(layout, records, "1 2", omit: each("H005", "H006")) fails CantOmit {
-    reason: `the H010 of store "2" on line 11 is under it`,
-    ..,
-  }
-
+  code = each("H005", "H006")
+  expect extracted(layout, records, "1 2", omit: code)
+    == "can't omit {code}: the H010 of store \"2\" on line 11 is under it"
   expect extracted(layout, records, "1", omit: "H005") == "C010|1"
 }

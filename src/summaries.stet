@@ -30,6 +30,13 @@ pub fn add_all(
     without_summaries(layout, result) == without_summaries(layout, old records)
   }
 
+  // It adds no rows of an omitted summary.
+  claim if succeeds {
+    every record in result {
+      not layout.omitted.has(record.code) or (old records).has(record)
+    }
+  }
+
   for _, kind in layout.kinds {
     if kind.summary is some(summary) and not layout.omitted.has(kind.code) {
       var totals = add_up(layout, kind, summary, records)

@@ -15,6 +15,7 @@ that, if a store's own line was lost, its receipts are given to the store above.
 
 Records that belong to no store are copied as they are. So check for any that hold a total for the
 whole chain and that the layout doesn't call a summary, or the auditor will see the chain's figure.
+`--omit CODE` leaves them out, as [described below](#leaving-out-the-chains-records).
 
 `--store` is matched byte for byte, so `3` isn't `003`, and `São` typed in UTF-8 isn't a Latin-1
 register's. If the register has both `003` and `003 `, choosing just one is refused, even with
@@ -28,7 +29,7 @@ Nor can the program tell when the shell appends a piped run's output to the regi
 | Exit code | Meaning |
 |-|-|
 | 1 | The register is damaged, lacks a chosen store, or has another store whose name differs from a chosen one's only by spaces or tabs at the ends. Nothing is written. |
-| 2 | The options or the layout are wrong, the output or standard error is one of the inputs, `--out` exists and an input is piped, or a file can't be read. Nothing is written. |
+| 2 | The options or the layout are wrong, a code can't be omitted, the output or standard error is one of the inputs, `--out` exists and an input is piped, or a file can't be read. Nothing is written. |
 | 3 | The extract or the report couldn't be written. |
 | 4 | `--compare` wrote its report, which has differences. |
 
@@ -74,13 +75,34 @@ for each such summary and store, or just one for a summary of no store:
 
     store-extract: warning: store "003" has no E010, so E110 leaves out its C170 records
 
+## Leaving out the chain's records
+    tmp/main examples/december.txt --layout examples/chain.layout --store 001 --omit E200
+
+`--omit CODE` leaves out every record with that code, and all that's under it. It can be repeated,
+and is matched byte for byte. The layout has to declare the code, but the register needn't use it.
+Omitted lines are still checked for their nesting and fields, and count toward the register's own
+totals. The extract's closers and census count what's left, and it has only the definitions that
+what's left needs.
+
+A summary that's omitted, or is under an omitted record, isn't written, compared or warned of. One
+whose source is omitted stays, with nothing to add up, so you may want to omit it too.
+
+These can't be omitted. The exit code is 2, the message names the code, and nothing is written.
+- `0000`, an opener, a closer, a census line, or a code that the layout doesn't declare.
+- A record that names a store, or is under one.
+- A record that a chosen store's record is under.
+- A definition that the extract needs, or a record that it's under.
+
+The last two depend on the register and on the stores that you choose.
+
 ## Comparing with what was filed
     tmp/main examples/december.txt --layout examples/chain.layout --compare
 
 That writes a report in place of the extract, with the same line endings and the same care over
-`--out`. It covers the stores that you choose, or every store if there's no `--store`. The exit code
-is 0 if nothing differs, and otherwise 4. Whatever refuses the extract refuses the report, and the
-warnings above are still given. The report has this heading, and a line for each sum that differs:
+`--out`. It covers the stores that you choose, or every store if there's no `--store`. With `--omit`,
+it reports on the extract that the same options would write. The exit code is 0 if nothing differs,
+and otherwise 4. Whatever refuses the extract refuses the report, and the warnings above are still
+given. The report has this heading, and a line for each sum that differs:
 
     |LINE|STORE|CODE|GROUP|FIELD|FILED|REBUILT|DIFFERENCE|PARENT|
     |40|003|C190|CFOP=5102 RATE=18,00|TAX|4,64|0,00|-4,64|C100|1||00|3001|05122026|25,80|
@@ -117,12 +139,13 @@ Each stage is proved for every input, in the runs where it doesn't refuse or pan
 
 | Stage | Proved | Where the proof stops |
 |-|-|-|
-| Stores | Apart from the old summaries, the selection is every record of the chosen stores and of the whole chain, unchanged and in order, and none of another store. A store that wasn't chosen is refused if its name differs from a chosen one's only by spaces or tabs at the ends. Later stages add only summaries and the frame, and drop only definitions and what's under them. No record after 9999 is passed over, even in a signature. | Reading the options, splitting the file into lines and handing the result to the writer are only tested. |
+| Stores | Apart from the old summaries, the selection is every record of the chosen stores, and each of the whole chain's that isn't omitted, unchanged and in order, and none of another store. A store that wasn't chosen is refused if its name differs from a chosen one's only by spaces or tabs at the ends. Later stages add only summaries and the frame, and drop only definitions and what's under them. No record after 9999 is passed over, even in a signature. | Reading the options, splitting the file into lines and handing the result to the writer are only tested. |
+| Omitting | The omitted codes are just those that were named and those that the layout puts under them. Before the register is read, a code is refused just if the layout doesn't declare it, or it's the header, an opener or a store's. No record that's handed to the writer has an omitted code, not even a rebuilt summary. Whatever is omitted, an extract has all of its stores' records and every definition that it needs. | Only tested: that each `--omit` is passed on, that an omitted summary isn't compared or warned of, and the exit code and message of a refusal. |
 | Sums | Each sum is the exact sum of its group's sources. A source adds nothing if it, or a record that it's under at any depth, has a canceling status, matched byte for byte. Every other source is added once. | Reading and printing an amount are only tested, and the claims take both as right. So is matching a status in both UTF-8 and Latin-1. |
-| Summaries | Given those sums, each parent has a row for each of its own groups, with the sums in their columns, and no other rows but a plain total's zeros. Just the sums that have no parent are left over, and each store's, or the chain's, is listed for a warning. | Only tested: that every summary is rebuilt from its sums, the order of its rows and their place among their siblings, and that a row has its key's text in each of its other columns. So is gathering those lists and printing their warnings. |
-| Definitions | Just the definitions that are needed, directly or indirectly, are kept, each with all that's under it. Whatever the kept records refer to, they define exactly once. It only refuses a needed definition that's missing or repeated. | A record under a definition is taken to belong to the latest one. That the summaries are there first, to have their needs met, is only tested. |
+| Summaries | Given those sums, each parent has a row for each of its own groups, with the sums in their columns, and no other rows but a plain total's zeros. Just the sums that have no parent are left over, and each store's, or the chain's, is listed for a warning. | Only tested: that every summary that isn't omitted is rebuilt from its sums, the order of its rows and their place among their siblings, and that a row has its key's text in each of its other columns. So is gathering those lists and printing their warnings. |
+| Definitions | Just the definitions that are needed, directly or indirectly, are kept, each with all that's under it. Whatever the kept records refer to, they define exactly once. It only refuses a needed definition that's missing, omitted or repeated. | A record under a definition is taken to belong to the latest one. That the summaries are there first, to have their needs met, is only tested. |
 | Counts | Among the finished lines, the census lists each code once with its exact count, including its own lines. 9990 and 9999 are right. Each block ends in one closer that counts its lines, and each opener says whether its block is empty. | Printing those lines with their endings is only tested. So is that a block never comes in two pieces. |
-| Comparing | The filed rows that are kept are just the chosen stores' and the chain's. A summary is left out just if it's the whole chain's and the register names a store that wasn't chosen. Given one parent's filed and rebuilt rows, each figure that differs is found once and no other is, with both exact totals, or with the first filed text that isn't an amount. | Only tested: finding each parent's rows, the order of the differences, subtracting and printing them, counting them for the warnings, and choosing between exit codes 0 and 4. The claims take reading and printing an amount as right. |
+| Comparing | The filed rows that are kept are just the chosen stores' and the chain's, less any that are omitted. A summary that isn't omitted is left out just if it's the whole chain's and the register names a store that wasn't chosen. Given one parent's filed and rebuilt rows, each figure that differs is found once and no other is, with both exact totals, or with the first filed text that isn't an amount. | Only tested: finding each parent's rows, the order of the differences, subtracting and printing them, counting them for the warnings, and choosing between exit codes 0 and 4. The claims take reading and printing an amount as right. |
 | Files | Apart from what it prints, the only file that the program changes is the one that `--out` names, and only after it has read the register without a fault and found that they're different files. Unless it only prints help, it exits with 0 or 4 only if the extract or the report was written. | Only tested: that a save is whole or absent, that `--out` isn't the layout, that it replaces no file when an input is piped, and that standard output and standard error aren't inputs. |
 
 The rules that the claims use are in src/selection.stet, src/extraction.stet, src/layout.stet and
@@ -142,5 +165,6 @@ Whole extracts are compared with a plain model on generated registers, which hav
 and items, near-miss statuses, either encoding, and records two levels under a receipt or a
 definition. A second model checks a register of a million lines, and a third the warnings, on
 registers that lack any of their summaries' parents. A fourth checks whole reports and the warnings
-of differences, on registers whose filed rows are missing, repeated, respelled or unreadable. Saving
-is tried with simulated kills, power cuts and disk failures.
+of differences, on registers whose filed rows are missing, repeated, respelled or unreadable. All
+but the third also omit records, and on generated layouts `--omit` is compared with deleting the
+lines by hand. Saving is tried with simulated kills, power cuts and disk failures.

@@ -135,31 +135,38 @@ warnings it gives one for each summary and store that has differences:
     store-extract: warning: C190 of store "003" differs from what was filed in 2 sums (see --compare)
 
 ## What's proved, and what's tested
-Each stage is proved for every input, in the runs where it doesn't refuse or panic.
+The program works in stages. Each rule below is proved of its own stage, for every input, in the runs
+that aren't refused and don't panic.
 
-| Stage | Proved | Where the proof stops |
+| Stage | Proved | Only tested |
 |-|-|-|
-| Stores | Apart from the old summaries, the selection is every record of the chosen stores, and each of the whole chain's that isn't omitted, unchanged and in order, and none of another store. A store that wasn't chosen is refused if its name differs from a chosen one's only by spaces or tabs at the ends. Later stages add only summaries and the frame, and drop only definitions and what's under them. No record after 9999 is passed over, even in a signature. | Reading the options, splitting the file into lines and handing the result to the writer are only tested. |
-| Omitting | The omitted codes are just those that were named and those that the layout puts under them. Before the register is read, a code is refused just if the layout doesn't declare it, or it's the header, an opener or a store's. No record that's handed to the writer has an omitted code, not even a rebuilt summary. Whatever is omitted, an extract has all of its stores' records and every definition that it needs. | Only tested: that each `--omit` is passed on, that an omitted summary isn't compared or warned of, and the exit code and message of a refusal. |
-| Sums | Each sum is the exact sum of its group's sources. A source adds nothing if it, or a record that it's under at any depth, has a canceling status, matched byte for byte. Every other source is added once. | Reading and printing an amount are only tested, and the claims take both as right. So is matching a status in both UTF-8 and Latin-1. |
-| Summaries | Given those sums, each parent has a row for each of its own groups, with the sums in their columns, and no other rows but a plain total's zeros. Just the sums that have no parent are left over, and each store's, or the chain's, is listed for a warning. | Only tested: that every summary that isn't omitted is rebuilt from its sums, the order of its rows and their place among their siblings, and that a row has its key's text in each of its other columns. So is gathering those lists and printing their warnings. |
-| Definitions | Just the definitions that are needed, directly or indirectly, are kept, each with all that's under it. Whatever the kept records refer to, they define exactly once. It only refuses a needed definition that's missing, omitted or repeated. | A record under a definition is taken to belong to the latest one. That the summaries are there first, to have their needs met, is only tested. |
-| Counts | Among the finished lines, the census lists each code once with its exact count, including its own lines. 9990 and 9999 are right. Each block ends in one closer that counts its lines, and each opener says whether its block is empty. | Printing those lines with their endings is only tested. So is that a block never comes in two pieces. |
-| Comparing | The filed rows that are kept are just the chosen stores' and the chain's, less any that are omitted. A summary that isn't omitted is left out just if it's the whole chain's and the register names a store that wasn't chosen. Given one parent's filed and rebuilt rows, each figure that differs is found once and no other is, with both exact totals, or with the first filed text that isn't an amount. | Only tested: finding each parent's rows, the order of the differences, subtracting and printing them, counting them for the warnings, and choosing between exit codes 0 and 4. The claims take reading and printing an amount as right. |
-| Files | Apart from what it prints, the only file that the program changes is the one that `--out` names, and only after it has read the register without a fault and found that they're different files. Unless it only prints help, it exits with 0 or 4 only if the extract or the report was written. | Only tested: that a save is whole or absent, that `--out` isn't the layout, that it replaces no file when an input is piped, and that standard output and standard error aren't inputs. |
+| Stores | No record of another store is kept. Every record of the chosen stores is kept, unchanged and in order, and so is each of the chain's that isn't omitted. After that, only summaries, definitions with what's under them, openers, closers and the census are added, dropped or rewritten. The run is refused if a store that wasn't chosen differs from a chosen one only by spaces or tabs at the ends, or if there's a record after 9999, even in a signature. | That every chosen store is in the register. |
+| Omitting | The omitted codes are just those that you name and those under them. No record in the extract has one, not even a rebuilt summary. Omitting never costs the extract a chosen store's record or a definition that it needs. Before the register is read, just these codes are refused: one that the layout doesn't declare, `0000`, an opener, and one that names a store or is under one. | That an omitted summary isn't compared or warned of. |
+| Sums | Each sum is exact, and has each of its group's uncanceled sources once. A source adds nothing if it has a canceling status, or is at any depth under a record that has one. | That a status matches in both UTF-8 and Latin-1. |
+| Summaries | Each parent gets one row for each of its own groups, with the sums in the right columns. It gets no others, except the row of zeros in a summary that groups by nothing and has nothing to add up. Sums are left out only if they have no parent, and then they're noted for a warning. | That every summary that isn't omitted is rebuilt, and that the warnings are printed. The text in a row's other columns, and the rows' order and place among their parent's other records. |
+| Definitions | Just the definitions that are needed, directly or indirectly, are kept, each with all that's under it. Whatever the kept records refer to is defined exactly once. This stage refuses a run only if a needed definition is missing, omitted or repeated. | That the definitions that summaries need are counted as needed. That a record under a definition belongs to the nearest one above it. |
+| Counts | The census lists each code once with its exact count, including its own lines. 9990 and 9999 are right. Each block ends in one closer that counts its lines, and each opener says whether its block is empty. | That a block never comes in two pieces. |
+| Comparing | The filed rows that are kept are just the chosen stores' and the chain's, less any that are omitted. Given one parent's filed and rebuilt rows, each figure that differs is found once, and no other is. It comes with both exact totals, or with the first filed text that isn't an amount. | That every summary is compared, unless it's omitted, or it covers the whole chain and a store wasn't chosen. Finding each parent's rows. Working out DIFFERENCE, ordering the report, and counting the differences for the warnings. |
+| Files | Apart from what it prints, the program changes only the file that `--out` names. It does so only after it has read the register without a fault, and found that they're different files. If the register is refused or the output can't be written, the exit code isn't 0 or 4. | That a save is whole or absent, that `--out` isn't the layout, that no file is replaced when an input is piped, and that standard output and standard error aren't inputs. |
+
+These are only tested too, and the rules above depend on them:
+- **Joining the stages:** that each one is run, and that its result is handed on to the next.
+- **Reading the options and the layout,** and refusing those that are wrong. The proofs take both as
+  they were read.
+- **Reading the register:** splitting it into lines, checking its blocks, nesting, fields and counts,
+  and accepting one that's sound.
+- **Reading and printing an amount.** The proofs take both as right.
+- **What you see:** printing the finished lines with their endings, the report's text, the messages,
+  and the choice of exit code.
+
+These are checked on every run, and the program panics if one is false:
+- No record that's kept or added up skips a level of nesting.
+- The register's own summaries, closers and census are gone before the new ones are made.
+- A summary in the same block as its source always has a parent.
+- Each rebuilt sum that's read for a comparison is an amount.
 
 The rules that the claims use are in src/selection.stet, src/extraction.stet, src/layout.stet and
 src/*_rules.stet. `stet prove --list-claims` lists the claims.
-
-Every proof takes the layout as it was read. Reading it is only tested, and so is refusing one whose
-statuses or fixed text aren't allowed, whose stores or definitions nest, or whose summaries are made
-from definitions. So are the checks on a register's frame, nesting, fields and counts, that every
-chosen store is there, and that a sound register is accepted.
-
-Checked on every run, by a panic: no record that's selected or added up skips a level of nesting, none
-of the register's own summaries is still there when they're rebuilt, and none of its closers or
-census lines reaches the writer. Nor does a summary in its source's own block lack a parent, and
-each rebuilt sum that's read for a comparison is an amount.
 
 Whole extracts are compared with a plain model on generated registers, which have canceled receipts
 and items, near-miss statuses, either encoding, and records two levels under a receipt or a

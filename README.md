@@ -135,8 +135,8 @@ warnings it gives one for each summary and store that has differences:
     store-extract: warning: C190 of store "003" differs from what was filed in 2 sums (see --compare)
 
 ## What's proved, and what's tested
-The program works in stages. Each rule below is proved of its own stage, for every input, in the runs
-that aren't refused and don't panic.
+The program works in stages. Each rule below is proved of its own stage, for every input. The rules
+about what's written apply to runs that aren't refused and don't panic.
 
 | Stage | Proved | Only tested |
 |-|-|-|

@@ -23,6 +23,25 @@ fn register_of(records: Str) -> List<Text> {
   register + ["|{lines.closer_of(block)}|0|", "|9001|0|", "|9990|0|", "|9999|0|"]
 }
 
+// Returns a register with the closers and the census that its other lines call for.
+pub fn recounted(register: Str) -> Text {
+  var body = List<Text>(), codes = List<Text>()
+  for line in register.lines().filter(line => not line.starts_with("|9")) {
+    if line[2..5] == "990" {
+      body.push("{line[..6]}{body.count(earlier => earlier[1] == line[1]) + 1}|")
+    } else {
+      body.push(line)
+    }
+
+    codes.push_unique(line[1..5])
+  }
+
+  census = codes.map(code => "|9900|{code}|{body.count(line => line[1..5] == code)}|")
+  "{body.join("\n")}\n|9001|0|\n{census.join("\n")}\n"
+    + "|9900|9001|1|\n|9900|9900|{codes.size + 4}|\n|9900|9990|1|\n|9900|9999|1|\n"
+    + "|9990|{codes.size + 7}|\n|9999|{body.size + codes.size + 7}|\n"
+}
+
 fn layout_of(text: Str, omit: Str) -> Layout {
   var layout = layout_file.parse("record 0000 has\n{text}")
   for code in omit.words() { layout.omit(code) }

@@ -1,7 +1,7 @@
 // These tests run the real main on a simulated machine.
 import server/scenarios { CommandResult, check_all_or_nothing, read_file, read_file_bytes }
 import server/scenarios { run_command, write_file }
-import ./helpers { Encoding }
+import ./helpers { Encoding, recounted }
 
 const layout_text = """
   record 0000 has NAME
@@ -746,5 +746,36 @@ test "omitted lines are still checked, and counted in the register's own totals"
 
   with_head_office(head_office_register.replace("|H010|Norte|300,00|\n", damaged), () => {
     expect run_command("in -l layout -s 001 --omit H005") == refused(1, message)
+  })
+}
+
+fn of_no_store(code: Str) -> Text {
+  "store-extract: warning: {code} belongs to no store,"
+    + " so it's copied as it is and may show other stores' figures\n"
+}
+
+test "a record that the layout forgot to put under its store is copied, with a warning"
+    with scenarios {
+  till = "|C400|Caixa da Praia|6,00|\n"
+  with_example(recounted(example_with([("|C010|003|", "{till}|C010|003|")])), () => {
+    write_file("layout", "{example_layout.utf8_lossy()}record C400 has NAME TOTAL")
+    ran = run_command("in -l layout -s 001")
+    expect ran.exit_code == 0 and ran.stdout.contains("{till}|C990|15|\n")
+    expect ran.stderr == of_no_store("C400")
+    expect run_command("in -l layout -s 001 -s 002 -s 003 -o out") == CommandResult {}
+    expect run_command("in -l layout -s 001 --omit C400 -o out") == CommandResult {}
+    expect run_command("in -l layout -s 001 --compare").stderr == e200_uncompared
+    expect run_command("in -l layout -s 001 -o nowhere/out")
+      == refused(3, `couldn't write the extract: "nowhere/out": no such file or folder`)
+  })
+}
+
+test "a total that the layout doesn't call a summary is copied, with one warning" with scenarios {
+  with_example(example_register, () => {
+    write_file("layout", example_layout.utf8_lossy().trim_end().cut_last('\n').0)
+    ran = run_command("in -l layout -s 001")
+    expect ran.exit_code == 0
+      and ran.stdout.contains("|E200|0|290,00|24,80|\n|E200|1|66,70|9,22|\n")
+    expect ran.stderr == of_no_store("E200")
   })
 }

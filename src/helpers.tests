@@ -8,7 +8,7 @@ import ./selection { UnknownStore }
 
 // Frames records that are given with spaces or newlines between them, and without their outer
 // pipes.
-fn register_of(records: Str) -> List<Text> {
+pub fn register_of(records: Str) -> List<Text> {
   var register: List<Text> = ["|0000|", "|0001|0|"], block: u8 = '0'
   for record in records.words() {
     if record[0] != block {

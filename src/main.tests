@@ -1,7 +1,8 @@
 // These tests run the real main on a simulated machine.
 import server/scenarios { CommandResult, check_all_or_nothing, read_file, read_file_bytes }
 import server/scenarios { run_command, write_file }
-import ./helpers { Encoding, recounted }
+import ./helpers { Encoding, recounted, register_of }
+import ./samples { Rule, Sample, accepted_rules, layout_with, sample_records }
 
 const layout_text = """
   record 0000 has NAME
@@ -777,5 +778,38 @@ test "a total that the layout doesn't call a summary is copied, with one warning
     expect ran.exit_code == 0
       and ran.stdout.contains("|E200|0|290,00|24,80|\n|E200|1|66,70|9,22|\n")
     expect ran.stderr == of_no_store("E200")
+  })
+}
+
+// Whether a rule, its own or one above it, says which of these records belong in an extract.
+fn is_accounted_for(sample: Sample, rules: [(Sample, Rule)]) -> Bool {
+  rules.any(((owner, rule)) => {
+    sample.path().has(owner) and rule is :store | :defines | :summarizes(_, _)
+  })
+}
+
+test "on any layout, an extract of some stores warns of just the codes that no rule accounts for" (
+  proposed: List<(Sample, Rule)>,
+  omit: Sample?,
+) with scenarios {
+  rules = accepted_rules(proposed)
+  options = "-l layout -s 1 {if omit is some(sample) { "--omit {sample.code}" } else { "" }}"
+  with_tool(() => {
+    write_file("layout", "record 0000 has\n{layout_with(rules)}")
+
+    // The warnings follow the layout, so block E comes before block C here.
+    blocks = sample_records.lines()
+    records = "{blocks[0]} {blocks[2]} {blocks[1]}"
+    write_file("in", recounted(register_of(records).join("\n")))
+    ran = run_command("in {options}")
+    unaccounted = Sample.all.filter(sample => {
+      ran.stdout.contains("\n|{sample.code}|") and not is_accounted_for(sample, rules)
+    })
+
+    expect ran.stderr.starts_with(unaccounted.map(sample => of_no_store(sample.code)).join(""))
+    expect ran.stderr.count("belongs to no store, so") == unaccounted.size
+    for more in ["-s 2", "--compare"] {
+      expect not run_command("in {options} {more}").stderr.contains("belongs to no store, so")
+    }
   })
 }

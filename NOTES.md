@@ -17,11 +17,12 @@
 10. Comparing never changes an extract, and never refuses a run. Whatever refuses the extract refuses the report.
 11. Other stores' records aren't held in memory, and their amounts aren't read.
 12. An extract never has a record whose code was omitted, or one that was under such a record.
-13. Without `--omit`, every extract, report and warning is as it was before there was that option.
+13. Without `--omit`, every extract, report and warning is as it was before there was that option, except as the rules below say.
+14. A record that isn't a chosen store's, a needed definition's, a rebuilt summary or part of the frame never reaches an extract of only some stores without a warning that names its code. The warning doesn't change the extract.
 
 ## Other rules
 - A register has the frame of Brazil's SPED files, and a layout has our own format, as README.md describes them.
-- Records that belong to no store are copied as they are unless they're omitted, even a total for the whole chain that the layout doesn't call a summary.
+- Records that belong to no store are copied as they are unless they're omitted, even a total for the whole chain that the layout doesn't call a summary. One that a store's record is under is warned of like any other.
 - An omitted line is checked for its nesting and number of fields, and counts toward the register's own totals. Its amounts aren't read, and it needs no definitions, so one that only it referred to is dropped.
 - An omitted summary, or one under an omitted record, isn't worked out, written, compared or warned of. So it can't refuse a run, by a second parent or by an amount that only it would read.
 - What's under a definition can be omitted, and the definition is kept without it.
@@ -32,7 +33,7 @@
 - A receipt's own fields, such as its total, are never recomputed.
 - A summary's rows are in the order that their groups first appear. They go under each of their parent's records, ahead of any sibling that the layout declares later.
 - A canceled parent still gets its summary rows.
-- Warnings are printed once the extract or the report is written, so a run that fails has none. Those of missing parents come first, even for a source whose amounts are zero. Each kind is in the layout's order, and then in that of the `--store` options, or else in the order that the stores first appear.
+- Warnings are printed once the extract or the report is written, so a run that fails has none. Those of codes of no store come first, and then those of missing parents, even for a source whose amounts are zero. Each kind is in the layout's order, and then in that of the `--store` options, or else in the order that the stores first appear.
 - A store is in the register if any record names it, even if it sold nothing. Until it's chosen too, the whole chain's summaries aren't compared, and `--compare` says so even of one that has no rows or no parent.
 - A summary that has no parent in the extract has nothing to compare, so its warning isn't a difference.
 - In a filed row, an empty sum is zero, but an empty `number(...)` is a different group from `0`.

@@ -13,9 +13,15 @@ That prints what's in examples/december-001-003.txt. `--out FILE` saves it inste
 all. A register whose own line counts are wrong is refused, unless you pass `--ignore-counts`. With
 that, if a store's own line was lost, its receipts are given to the store above.
 
-Records that belong to no store are copied as they are. So check for any that hold a total for the
-whole chain and that the layout doesn't call a summary, or the auditor will see the chain's figure.
-`--omit CODE` leaves them out, as [described below](#leaving-out-the-chains-records).
+Records that belong to no store are copied as they are. If some store in the register isn't chosen,
+there's a warning for each such code in the extract, in the layout's order:
+
+    store-extract: warning: C400 belongs to no store, so it's copied as it is and may show other stores' figures
+
+The layout may have forgotten an `under` or a `summarizes`. If it's right, `--omit CODE` leaves those
+records out, as [described below](#leaving-out-the-chains-records). There's no such warning for
+`0000`, openers, closers, the census, rebuilt summaries, or definitions and what's under them, nor
+with `--compare`.
 
 `--store` is matched byte for byte, so `3` isn't `003`, and `São` typed in UTF-8 isn't a Latin-1
 register's. If the register has both `003` and `003 `, choosing just one is refused, even with
@@ -101,8 +107,8 @@ The last two depend on the register and on the stores that you choose.
 That writes a report in place of the extract, with the same line endings and the same care over
 `--out`. It covers the stores that you choose, or every store if there's no `--store`. With `--omit`,
 it reports on the extract that the same options would write. The exit code is 0 if nothing differs,
-and otherwise 4. Whatever refuses the extract refuses the report, and the warnings above are still
-given. The report has this heading, and a line for each sum that differs:
+and otherwise 4. Whatever refuses the extract refuses the report, and missing parents are still
+warned of. The report has this heading, and a line for each sum that differs:
 
     |LINE|STORE|CODE|GROUP|FIELD|FILED|REBUILT|DIFFERENCE|PARENT|
     |40|003|C190|CFOP=5102 RATE=18,00|TAX|4,64|0,00|-4,64|C100|1||00|3001|05122026|25,80|

@@ -124,7 +124,20 @@ pub fn Extraction.add(edit self, line: [u8]) {
   }
 }
 
-pub data Extracted { records: List<Record>, warnings: List<Text>, comparison: Comparison }
+pub data Extracted {
+  records: List<Record>,
+  of_no_store: List<Code>,  // The codes that may show the figures of stores that weren't chosen.
+  warnings: List<Text>,
+  comparison: Comparison,
+}
+
+// Whether a record is a chosen store's, a definition's, a rebuilt summary or part of the frame.
+spec fn is_accounted_for(layout: Layout, record: Record) -> Bool {
+  record.store is not none
+    or record.code.value is ['0', '0', '0', '0'] | [_, '0', '0', '1']
+    or layout.kinds.get(record.code) is some(kind)
+      and (kind.summary is not none or layout.belongs_to_definitions(kind))
+}
 
 pub fn Extraction.finish(take self) -> Extracted {
   // Apart from summaries and definitions, the extract has just the records that were selected.
@@ -141,6 +154,16 @@ pub fn Extraction.finish(take self) -> Extracted {
   // No record has an omitted code, not even a rebuilt one.
   claim if succeeds {
     every record in result.records { not layout.omitted.has(record.code) }
+  }
+
+  // If a store was left out, just the records that nothing accounts for have their codes noted.
+  claim every code: Code {
+    if succeeds {
+      result.of_no_store.has(code)
+        == (not (old @selection).has_every_store and any record in result.records {
+          record.code == code and not is_accounted_for(layout, record)
+        })
+    }
   }
 
   // The comparison gets just the rows that were filed, and knows whether any store was left out.
@@ -169,8 +192,11 @@ pub fn Extraction.finish(take self) -> Extracted {
     each => not layout.rebuilds(each.code),
     each => layout.is_plain(each.code),
   )
+  records = definitions.keep_needed(@layout, summarized)
+  of_no_store = if @selection.has_every_store { [] } else { codes_of_no_store(@layout, records) }
   Extracted {
-    records: definitions.keep_needed(@layout, summarized),
+    records,
+    of_no_store,
     warnings: omissions.map(omission => warning_of(@layout, @selection.chosen, omission)),
     comparison: Comparison {
       layout: @layout,
@@ -194,6 +220,31 @@ fn Extraction.check_stores_are_whole(self) {
       reason: "the {record.code} of store {whose} on line {record.line_number} is under it",
     }
   }
+}
+
+// Returns the codes that were copied just because they belong to no store, in the layout's order.
+fn codes_of_no_store(layout: Layout, records: [Record]) -> List<Code> {
+  claim every code: Code {
+    result.has(code)
+      == any record in records { record.code == code and not is_accounted_for(layout, record) }
+  }
+
+  var found = Set<Code>()
+  for at, record in records {
+    invariant every code in found { layout.kinds.has(code) }
+    invariant every code: Code {
+      found.has(code)
+        == any done in records[..at] { done.code == code and not is_accounted_for(layout, done) }
+    }
+
+    code = record.code
+    is_frame = code == lines.header_code or code == lines.opener_of(code.block())
+    if record.store is not none or is_frame { continue }
+    kind = layout.kinds[code]
+    if kind.summary is none and not layout.is_in_definition(kind) { found.add(code) }
+  }
+
+  layout.kinds.keys().filter(code => found.has(code))
 }
 
 fn warning_of(layout: Layout, chosen: Set<List<u8>>, omission: Omission) -> Text {

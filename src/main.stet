@@ -60,7 +60,7 @@ fn read_output(options: Options) -> Output {
   var input = io.reader(options.register.path())
   line_ending = peek_line_ending(edit input)
   input.each_line(line => extraction.add(line))
-  Extracted { records, warnings, comparison } = extraction.finish()
+  Extracted { records, of_no_store, warnings, comparison } = extraction.finish()
   output = if options.compare {
     Output {
       lines: reports.lines_of(comparison, records),
@@ -68,8 +68,12 @@ fn read_output(options: Options) -> Output {
       warnings: warnings + reports.of_uncompared(comparison),
     }
   } else {
+    copied = of_no_store.map(code => {
+      "{code} belongs to no store, so it's copied as it is and may show other stores' figures"
+    })
+
     differing = reports.of_differences(comparison, records)
-    Output { lines: writer.write(records), line_ending, warnings: warnings + differing }
+    Output { lines: writer.write(records), line_ending, warnings: copied + warnings + differing }
   }
 
   // Whatever fed the pipe may have made the file since, as `tee FILE` does.

@@ -305,6 +305,10 @@ test "each uncanceled record reaches every summary, or there's a warning that it
 
     // The register has no rows of its own, so each rebuilt sum differs unless it's zero.
     var warnings = "", differing = ""
+    if chain.has_block_e and chain.has_e300 and chosen.size < 3 {
+      warnings.add(of_no_store("E300"))
+    }
+
     for name in chosen {
       count = chain.stores[name].receipts.count(receipt => {
         not receipt.is_canceled and receipt.taxes.any(tax => tax > 0)
@@ -659,7 +663,7 @@ test "omitted records are left out, and the closers and the census count what's 
 
   with_head_office(head_office_register, () => {
     expect run_command("in -l layout -s 001 --omit 0100 --omit E500 --omit 0100")
-      == CommandResult { stdout }
+      == CommandResult { stdout, stderr: of_no_store("E100 H005 H010") }
   })
 }
 
@@ -677,7 +681,8 @@ test "a block that's left with no records stays, and its opener says 1" with sce
     """)
 
   with_head_office(head_office_register, () => {
-    expect run_command("in -l layout -s 002 --omit H005") == CommandResult { stdout }
+    expect run_command("in -l layout -s 002 --omit H005")
+      == CommandResult { stdout, stderr: of_no_store("0100 E100 E500") }
   })
 }
 
@@ -718,8 +723,10 @@ test "an omitted summary isn't reported or warned of, and LINE is still the regi
 test "an omitted summary isn't warned of for lacking a parent" with scenarios {
   with_head_office(head_office_register.replace("|E100|122026|\n|E200|20,00|\n", ""), () => {
     extract = "in -l layout -s 001 -o out --ignore-counts"
-    expect run_command(extract) == CommandResult { stderr: warning("the extract", "E100", "E200") }
-    expect run_command("{extract} --omit {each("E100", "E200")}") == CommandResult {}
+    stderr = of_no_store("0100 E500 H005 H010")
+    expect run_command(extract)
+      == CommandResult { stderr: stderr + warning("the extract", "E100", "E200") }
+    expect run_command("{extract} --omit {each("E100", "E200")}") == CommandResult { stderr }
   })
 }
 
@@ -750,9 +757,10 @@ test "omitted lines are still checked, and counted in the register's own totals"
   })
 }
 
-fn of_no_store(code: Str) -> Text {
-  "store-extract: warning: {code} belongs to no store,"
-    + " so it's copied as it is and may show other stores' figures\n"
+// Returns the warning for each of these codes.
+fn of_no_store(codes: Str) -> Text {
+  why = "belongs to no store, so it's copied as it is and may show other stores' figures"
+  codes.words().map(code => "store-extract: warning: {code} {why}\n").join("")
 }
 
 test "a record that the layout forgot to put under its store is copied, with a warning"

@@ -821,3 +821,32 @@ test "on any layout, an extract of some stores warns of just the codes that no r
     }
   })
 }
+
+test "a receipt is canceled however its status is padded, and keeps its bytes" with scenarios {
+  status = "|{each("2", "02 ", "002")}|1002|"
+  with_example(example_with([("|02|1002|", status)]), () => {
+    expect run_command("in -l layout -s 001 -s 003")
+      == CommandResult { stdout: example_extract.utf8_lossy().replace("|02|1002|", status) }
+    expect run_command("in -l layout --compare") == CommandResult { stdout: heading }
+  })
+}
+
+test "statuses match by value however long they are, but 20 and an empty one don't" with scenarios {
+  added = unpacked("""
+    |C100|1||2|3002|05122026|10,00| |C170|SABAO|1|10,00|5102|10|1,00|
+    |C100|1||02 |3003|05122026|20,00| |C170|SABAO|1|20,00|5102|10|2,00|
+    |C100|1||\t003|3004|05122026|40,00| |C170|SABAO|1|40,00|5102|10|4,00|
+    |C100|1||20|3005|05122026|80,00| |C170|SABAO|1|80,00|5102|10|8,00|
+    |C100|1|||3006|05122026|160,00| |C170|SABAO|1|160,00|5102|10|16,00|
+    |C100|1||0000000000000000000000002|3007|05122026|320,00| |C170|SABAO|1|320,00|5102|10|32,00|
+    """)
+
+  summarized = added
+    .replace("|10|8,00|\n", "|10|8,00|\n|C190|5102|10,00|80,00|8,00|\n")
+    .replace("|10|16,00|\n", "|10|16,00|\n|C190|5102|10,00|160,00|16,00|\n")
+  with_example(recounted(example_with([("|C990|25|", "{added}|C990|25|")])), () => {
+    ran = run_command("in -l layout -s 003")
+    expect ran.exit_code == 0 and ran.stdout.contains("{summarized}|C990|20|\n")
+    expect ran.stdout.contains("|E110|1|10,00|240,00|24,00|\n|E200|1|265,80|28,64|\n")
+  })
+}

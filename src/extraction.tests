@@ -39,14 +39,19 @@ const layout_text = """
 // Stores, products, units and rates share a few names, so that they often meet.
 type Id = Int where 0 <= it <= 3
 
-// 03 cancels a receipt or an item, and 02 and NÃO only a receipt. The others are near misses.
+// 03 cancels a receipt or an item, and 02 and NÃO only a receipt, however they're padded. The
+// others are near misses.
 table Status | text: Str {
   regular    | "00"
   canceled   | "02"
   voided     | "03"
   accented   | "NÃO"
+  unpadded   | "2"
+  padded     | "\t003 "
+  spaced     | " NÃO"
   misspelled | "NÂO"
   longer     | "021"
+  tenfold    | "20"
   shorter    | "0"
   blank      | ""
 }
@@ -71,9 +76,12 @@ fn rate_rows(code: Str, items: [Item]) -> List<Text> {
 
 fn counted_items(receipts: [Receipt]) -> List<Item> {
   receipts
-    .filter(receipt => receipt.status is not :canceled | :voided | :accented)
+    .filter(
+      receipt => receipt.status is not :canceled | :voided | :accented | :unpadded | :padded
+        | :spaced
+    )
     .flat_map(receipt => receipt.items)
-    .filter(item => item.status is not :voided)
+    .filter(item => item.status is not :voided | :padded)
 }
 
 fn block(name: Str, records: [Text], lines_before: Int = 0) -> List<Text> {

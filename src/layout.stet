@@ -84,10 +84,24 @@ pub fn Kind.depth(self) -> Size { @ancestors.size }
 // Returns the codes from the block's opener down to this kind itself.
 pub fn Kind.path(self) -> List<Code> { @ancestors + [@code] }
 
-// Whether the record's status is, byte for byte, one of those that cancel it.
+spec fn is_number(text: [u8]) -> Bool {
+  not text.is_empty() and every byte in text { byte is '0'..='9' }
+}
+
+// A field's padding is ignored, numbers of any size match by value, and a blank matches nothing.
+spec fn has_status(field: [u8], value: [u8]) -> Bool {
+  status = field.trim_chars(lines.padding)
+  if is_number(status) and is_number(value) {
+    value_of_digits(status, 10) == value_of_digits(value, 10)
+  } else {
+    not status.is_empty() and status == value
+  }
+}
+
+// Whether the record's status is one of those that cancel it.
 pub spec fn Kind.marks_canceled(self, line: [u8]) -> Bool {
   @cancellation is some(rule)
-    and any value in rule.values { value == lines.field_of(line, rule.field) }
+    and any value in rule.values { has_status(lines.field_of(line, rule.field), value) }
 }
 
 pub fn Kind.is_canceled(self, line: [u8]) -> Bool {

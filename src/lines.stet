@@ -9,6 +9,9 @@ pub type Block = u8
 
 pub const header_code = Code(['0', '0', '0', '0'])
 
+// What a person wouldn't see at the ends of a field.
+pub const padding = ascii_set(" \t")
+
 pub fn Code.read(text: [u8]) -> Code? {
   [a, b, c, d] = text else return none
   if not text.all(byte => byte is '0'..='9' | 'A'..='Z') { return none }

@@ -1,7 +1,7 @@
 // Decides which records belong to the chosen stores.
 import ./checker { BadRegister }
 import ./layout { Kind }
-import ./lines
+import ./lines { padding }
 
 // A chosen store is known by its position among the chosen ones.
 pub type Owner = chain | chosen_store(Size) | other_store
@@ -50,8 +50,6 @@ spec fn stands_for(owner: Owner, chosen: Set<List<u8>>, store: List<u8>?) -> Boo
     :other_store => store is some(name) and not chosen.has(name)
   }
 }
-
-const padding = ascii_set(" \t")
 
 // Whether this store wasn't chosen, though a person would take its name for a chosen one's.
 spec fn is_near_miss(chosen: Set<List<u8>>, name: [u8]) -> Bool {

@@ -98,7 +98,7 @@ const with_cancellations = """
   """
 
 test "a canceled receipt stays listed, with its items and their definitions, but adds nothing" {
-  kept = "0200|x C100|1|02|5 C170|x||5 C100|1|03|void C170|x||void C100|1|2|7 C170|||7"
+  kept = "0200|x C100|1|02|5 C170|x||5 C100|1|03|void C170|x||void C100|1|20|7 C170|||7"
   expect extracted(with_cancellations, kept, "1") == "{kept} C190||7,00 C800|7,00 C810|7,00"
 }
 
@@ -127,7 +127,7 @@ test "a cancellation reaches every level under it, and no further" {
 }
 
 test "a status that's only like a canceled one doesn't cancel" {
-  kept = "C100|1|{each("021", "102", "0", "2", "", "0203")}|5 C170||{each("SN", "NS", "s")}|5"
+  kept = "C100|1|{each("021", "102", "0", "20", "", "0203")}|5 C170||{each("SN", "NS", "s")}|5"
   expect extracted(with_cancellations, kept, "1") == "{kept} C190||5,00 C800|5,00 C810|5,00"
 }
 

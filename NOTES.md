@@ -8,7 +8,7 @@
 1. The extract has every record of the chosen stores, unchanged and in order, and no record of another store.
 2. The extract has every definition that its records need, directly or indirectly, and no others.
 3. Every summary is the exact sum of the extract's own records.
-4. A canceled receipt stays listed, but adds nothing to any sum.
+4. A receipt whose status matches one that the layout lists as canceling stays listed, unchanged, but adds nothing to any sum.
 5. The closing census counts every line exactly, including its own.
 6. A run that fails leaves no extract or report that looks complete, and no run changes the register, unless it's piped in and the shell appends the run's output to it. `--out` never replaces it, however it was handed over.
 7. An uncanceled record of a chosen store reaches every summary that's made from its kind and isn't omitted, or there's a warning that it didn't.
@@ -44,7 +44,7 @@
 - A definition that's missing or given twice is an error only if the extract needs it.
 - Definitions don't nest, nor do stores. A record that belongs to no store can't refer to a store's own definition.
 - Every line has to match the layout's codes, nesting and number of fields, even in a store that wasn't chosen. A record that should name a store and doesn't is refused.
-- Stores, keys and statuses are compared byte for byte, so store `1` isn't `001`. A layout is in UTF-8. Its canceling statuses match in UTF-8 or in Latin-1. There's no `--encoding`.
+- Stores, keys and groups are compared byte for byte, even a group by a status, unless it's a `number(...)`. A layout is in UTF-8. Its canceling statuses match in UTF-8 or in Latin-1. There's no `--encoding`.
 - A status's digits are 0 to 9. Its accent may be typed as a separate character, but then it matches only a UTF-8 register that spells it the same way.
 - A block that's left with no records stays, and its opener says 1 in place of 0.
 - The census lists codes in the order that they first appear.

@@ -60,8 +60,12 @@ comment. See [examples/chain.layout](examples/chain.layout).
 | `store FIELD` | This record, and all that's under it, belongs to the store that the field names. |
 | `defines FIELD` | This is a definition with that key. It's kept, with all that's under it, only if it's needed. If it's under a store's record, it serves only that store. |
 | `refers FIELD to 0200` | Unless it's empty, the field is the key of a 0200 that this record needs. |
-| `canceled when FIELD is 02 03` | With one of these values, the record and all that's under it add nothing to any sum. Every word after `is` is a status. A status has only letters, accented ones too, and digits, and can't be `not` in any mix of capitals. |
+| `canceled when FIELD is 02 03` | With one of these values, the record and all that's under it add nothing to any sum. A status has only letters, accented ones too, and digits, and can't be `not` in any mix of capitals. |
 | `summarizes C170 as COLUMN...` | These records are discarded, and rebuilt from the extract's C170 records, with a row for each group. |
+
+In matching a status, spaces and tabs at its ends are ignored, and two that are all digits are
+compared by value, however long. So `2` and `002` match `02`, but `20` doesn't, and an empty or blank
+status matches nothing. The line keeps its bytes.
 
 A summary has one column for each of its fields:
 
@@ -148,7 +152,7 @@ about what's written apply to runs that aren't refused and don't panic.
 |-|-|-|
 | Stores | No record of another store is kept. Every record of the chosen stores is kept, unchanged and in order, and so is each of the chain's that isn't omitted. After that, only summaries, definitions with what's under them, openers, closers and the census are added, dropped or rewritten. The run is refused if a store that wasn't chosen differs from a chosen one only by spaces or tabs at the ends, or if there's a record after 9999, even in a signature. | That every chosen store is in the register. |
 | Omitting | The omitted codes are just those that you name and those under them. No record in the extract has one, not even a rebuilt summary. Omitting never costs the extract a chosen store's record or a definition that it needs. Before the register is read, just these codes are refused: one that the layout doesn't declare, `0000`, an opener, and one that names a store or is under one. | That an omitted summary isn't compared or warned of. |
-| Sums | Each sum is exact, and has each of its group's uncanceled sources once. A source adds nothing if it has a canceling status, or is at any depth under a record that has one. | That a status matches in both UTF-8 and Latin-1. |
+| Sums | Each sum is exact, and has each of its group's uncanceled sources once. A source adds nothing if it has a canceling status, or is at any depth under a record that has one. Statuses match as described above, whatever their length. | That a status matches in both UTF-8 and Latin-1. |
 | Summaries | Each parent gets one row for each of its own groups, with the sums in the right columns. It gets no others, except the row of zeros in a summary that groups by nothing and has nothing to add up. Sums are left out only if they have no parent, and then they're noted for a warning. | That every summary that isn't omitted is rebuilt, and that the warnings are printed. The text in a row's other columns, and the rows' order and place among their parent's other records. |
 | Definitions | Just the definitions that are needed, directly or indirectly, are kept, each with all that's under it. Whatever the kept records refer to is defined exactly once. This stage refuses a run only if a needed definition is missing, omitted or repeated. | That the definitions that summaries need are counted as needed. That a record under a definition belongs to the nearest one above it. |
 | Counts | The census lists each code once with its exact count, including its own lines. 9990 and 9999 are right. Each block ends in one closer that counts its lines, and each opener says whether its block is empty. | That a block never comes in two pieces. |

@@ -1,4 +1,5 @@
 // Exact amounts as a register writes them, such as 1234,50, and running totals of them.
+import ./lines { is_digits }
 
 // Money has two places, but quantities and unit prices have up to six.
 pub type Amount = Decimal(6)
@@ -13,8 +14,6 @@ pub fn parse(field: [u8]) -> Amount? {
   if not is_digits(whole) or fraction is some(digits) and not is_digits(digits) { return none }
   Amount.read(field.replace(",", ".").utf8_lossy())
 }
-
-fn is_digits(text: [u8]) -> Bool { not text.is_empty() and text.all(byte => byte.is_digit()) }
 
 // Writes two places, or as many more as the amount needs.
 pub fn format(amount: Amount) -> Text { without_spare_zeros(amount.text().replace(".", ",")) }

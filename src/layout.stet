@@ -1,5 +1,6 @@
 // What a layout says about each kind of record. layout_file.stet reads and checks one.
 import ./lines { Code }
+import ./proofs/numbers
 
 pub data Kind {
   code: Code,
@@ -16,8 +17,8 @@ pub data Kind {
 // A field that holds the key of a definition.
 pub data Reference { field: Size, target: Code }
 
-// A record is canceled if this field has one of these values. Each of the layout's statuses is here
-// in every encoding that a register may have.
+// A record is canceled if this field matches one of these values. Each of the layout's statuses is
+// here in every encoding that a register may have.
 pub data Cancellation { field: Size, values: List<List<u8>> }
 
 // How to rebuild a kind's records from those of `source`. There's a column for each field.
@@ -108,8 +109,22 @@ pub fn Kind.is_canceled(self, line: [u8]) -> Bool {
   claim result == @marks_canceled(line)
 
   cancellation = @cancellation else return false
-  status = lines.field(line, cancellation.field)
-  cancellation.values.any(value => value == status)
+  status = lines.field(line, cancellation.field).trim_chars(lines.padding)
+  not status.is_empty() and cancellation.values.any(value => is_same_status(status, value))
+}
+
+// Numbers are compared by their digits, since they may be too long for an Int.
+fn is_same_status(status: [u8], value: [u8]) -> Bool {
+  claim result
+    == if is_number(status) and is_number(value) {
+      value_of_digits(status, 10) == value_of_digits(value, 10)
+    } else {
+      status == value
+    }
+
+  if not lines.is_digits(status) or not lines.is_digits(value) { return status == value }
+  proof numbers.same_value_is_same_digits(status, value)
+  status.trim_start_chars("0") == value.trim_start_chars("0")
 }
 
 // Whether records of this kind name a store, or are at any depth under one that does.

@@ -82,6 +82,8 @@ pub fn field(line: [u8], index: Size) -> [u8] {
   line.split('|').get(index + 2) else panic("a line's fields are counted when it's read")
 }
 
+pub fn is_digits(text: [u8]) -> Bool { not text.is_empty() and text.all(byte => byte.is_digit()) }
+
 // Returns the bytes that a register may have for this text: its UTF-8, and any Latin-1.
 pub fn spellings(text: Str) -> List<List<u8>> {
   var found: List<List<u8>> = [copy text.bytes], latin1 = List<u8>()

@@ -850,3 +850,47 @@ test "statuses match by value however long they are, but 20 and an empty one don
     expect ran.stdout.contains("|E110|1|10,00|240,00|24,00|\n|E200|1|265,80|28,64|\n")
   })
 }
+
+// Returns the warning for each fault, which is given with its line number.
+fn miscounted(faults: [Str]) -> Text {
+  faults.map(fault => "store-extract: warning: in:{fault}\n").join("")
+}
+
+test "each wrong count that's ignored is warned of, before any other warning" with scenarios {
+  faults = miscounted([
+    "42: C990 counts 25 lines, but there are 24",
+    "81: 9999 counts 82 lines, but there are 81",
+    "81: the census counts 3 of C010, but the register has 2",
+  ])
+
+  with_example(example_with([("|C010|002|\n", "")]), () => {
+    ran = run_command("in -l layout -s 001 --ignore-counts")
+    expect ran.exit_code == 0 and ran.stdout.contains("|77|") and ran.stdout.contains("|2001|")
+    expect ran.stderr == faults + differs(`E110 of store "001"`, "4 sums")
+
+    write_file("layout", example_layout.utf8_lossy().trim_end().cut_last('\n').0)
+    expect run_command("in -l layout -s 001 --ignore-counts").stderr
+      == faults + of_no_store("E200") + differs(`E110 of store "001"`, "4 sums")
+  })
+}
+
+test "a report warns of ignored counts too, but a run that fails doesn't" with scenarios {
+  faults = miscounted([
+    "42: C990 counts 25 lines, but there are 24",
+    "81: 9999 counts 82 lines, but there are 81",
+    "81: the census counts 8 of C170, but the register has 7",
+  ])
+
+  compare = "in -l layout -s 003 --compare --ignore-counts"
+  with_example(example_with([("|C170|SABAO|2|25,80|5102|18|4,64|\n", "")]), () => {
+    expect run_command(compare) == CommandResult {
+      exit_code: 4,
+      stdout: "{heading}{lost_from_c190}{lost_from_e110}",
+      stderr: faults + e200_uncompared,
+    }
+
+    expect run_command("{compare} -s 404") == refused(1, `in has no store "404"`)
+    expect run_command("{compare} -o nowhere/out")
+      == refused(3, `couldn't write the report: "nowhere/out": no such file or folder`)
+  })
+}

@@ -19,6 +19,7 @@
 12. An extract never has a record whose code was omitted, or one that was under such a record.
 13. Without `--omit`, every extract, report and warning is as it was before there was that option, except as the rules below say.
 14. A record that isn't a chosen store's, a needed definition's, a rebuilt summary or part of the frame never reaches an extract of only some stores without a warning that names its code. The warning doesn't change the extract.
+15. A run that succeeds warns of counts just when it would have been refused without `--ignore-counts`. Those warnings don't change the extract, the report or the exit code.
 
 ## Other rules
 - A register has the frame of Brazil's SPED files, and a layout has our own format, as README.md describes them.
@@ -28,12 +29,12 @@
 - What's under a definition can be omitted, and the definition is kept without it.
 - A code that names a store or is under one can't be omitted, even if the register doesn't use it.
 - A store that wasn't chosen is still in the register if it's named only under an omitted record.
-- A register whose own counts are wrong is refused, unless the user passes `--ignore-counts`.
+- Ignored counts are warned of in the register's order, and the census's wrong counts come last, at 9999's line. A count that can't be read is one fault, and isn't compared as well. If the census lists a code twice, only the first line's count is compared.
 - A canceled receipt keeps its items, so the extract has their definitions too. Their amounts aren't read, but its filed summaries' are.
 - A receipt's own fields, such as its total, are never recomputed.
 - A summary's rows are in the order that their groups first appear. They go under each of their parent's records, ahead of any sibling that the layout declares later.
 - A canceled parent still gets its summary rows.
-- Warnings are printed once the extract or the report is written, so a run that fails has none. Those of codes of no store come first, and then those of missing parents, even for a source whose amounts are zero. Each kind is in the layout's order, and then in that of the `--store` options, or else in the order that the stores first appear.
+- Warnings are printed once the extract or the report is written, so a run that fails has none. They're of counts, then of codes of no store, then of missing parents, even for a source whose amounts are zero, and last of the comparison. Apart from counts, each kind is in the layout's order, and then in that of the `--store` options, or else in the order that the stores first appear.
 - A store is in the register if any record names it, even if it sold nothing. Until it's chosen too, the whole chain's summaries aren't compared, and `--compare` says so even of one that has no rows or no parent.
 - A summary that has no parent in the extract has nothing to compare, so its warning isn't a difference.
 - In a filed row, an empty sum is zero, but an empty `number(...)` is a different group from `0`.

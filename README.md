@@ -10,8 +10,13 @@ Build it with `stet build`, which writes tmp/main. Then:
     tmp/main examples/december.txt --layout examples/chain.layout --store 001 --store 003
 
 That prints what's in examples/december-001-003.txt. `--out FILE` saves it instead, whole or not at
-all. A register whose own line counts are wrong is refused, unless you pass `--ignore-counts`. With
-that, if a store's own line was lost, its receipts are given to the store above.
+all.
+
+A register whose own line counts are wrong is refused, unless you pass `--ignore-counts`. Then each
+fault is warned of, ahead of any other warning, in the words that would have refused it. Read them:
+if a store's own line was lost, its receipts are given to the store above.
+
+    store-extract: warning: december.txt:81: the census counts 3 of C010, but the register has 2
 
 Records that belong to no store are copied as they are. If some store in the register isn't chosen,
 there's a warning for each such code in the extract, in the layout's order:
@@ -111,8 +116,8 @@ The last two depend on the register and on the stores that you choose.
 That writes a report in place of the extract, with the same line endings and the same care over
 `--out`. It covers the stores that you choose, or every store if there's no `--store`. With `--omit`,
 it reports on the extract that the same options would write. The exit code is 0 if nothing differs,
-and otherwise 4. Whatever refuses the extract refuses the report, and missing parents are still
-warned of. The report has this heading, and a line for each sum that differs:
+and otherwise 4. Whatever refuses the extract refuses the report, and ignored counts and missing
+parents are still warned of. The report has this heading, and a line for each sum that differs:
 
     |LINE|STORE|CODE|GROUP|FIELD|FILED|REBUILT|DIFFERENCE|PARENT|
     |40|003|C190|CFOP=5102 RATE=18,00|TAX|4,64|0,00|-4,64|C100|1||00|3001|05122026|25,80|

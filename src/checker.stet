@@ -26,7 +26,9 @@ pub type Checker {
   open_records: List<Code> = [],  // From the block's opener down to the latest record.
   block_lines: Int = 0,
   counted: Map<Code, Int> = Map(),
-  listed: Map<Code, Int> = Map(),  // What the register's own census says.
+  // What the register's own census says, or none if it's no count.
+  listed: Map<Code, Int?> = Map(),
+  pub readonly miscounts: List<BadRegister> = [],  // The faults that were ignored.
 }
 
 pub fn Checker.new(ignores_counts: Bool) -> Checker { Checker { ignores_counts } }
@@ -136,43 +138,54 @@ fn Checker.check_census_line(edit self, code: Code, line: [u8]) {
     @check_field_count(code, line, 1)
   } else if code == census.count_code {
     @check_field_count(code, line, 2)
-    if not @ignores_counts { @note_listed_count(line) }
+    @note_listed_count(line)
   } else if code == census.block_total_code {
     @check_total(code, line, @block_lines + 1)  // It counts the 9999 that's still to come.
   } else {
     @check_total(code, line, @line_number)
-    if not @ignores_counts { @compare_counts() }
+    @compare_counts()
   }
 }
 
+// If a code is listed twice, the first line is the one that's compared.
 fn Checker.note_listed_count(edit self, line: [u8]) {
   name = lines.field(line, 0)
-  code = Code.read(name) else fail @error("{lines.quoted(name)} isn't a record code")
+  named = Code.read(name)
+  if named is none { @miscount("{lines.quoted(name)} isn't a record code") }
   count = @read_count(lines.field(line, 1))
-  if @listed.put(code, count) is not none { fail @error("the census lists {code} twice") }
+  code = named else return
+  if @listed.has(code) { @miscount("the census lists {code} twice") } else { @listed[code] = count }
 }
 
-fn Checker.compare_counts(self) {
-  for code in @counted.keys() + @listed.keys() {
-    listed = @listed.get(code) else 0
+fn Checker.compare_counts(edit self) {
+  for code in Set.of(@counted.keys() + @listed.keys()) {
+    listed = if @listed.get(code) is some(count) { count else continue } else { 0 }
     counted = @counted.get(code) else 0
     if listed != counted {
-      fail @error("the census counts {listed} of {code}, but the register has {counted}")
+      @miscount("the census counts {listed} of {code}, but the register has {counted}")
     }
   }
 }
 
-fn Checker.check_total(self, code: Code, line: [u8], counted: Int) {
+fn Checker.check_total(edit self, code: Code, line: [u8], counted: Int) {
   @check_field_count(code, line, 1)
-  if @ignores_counts { return }
-  total = @read_count(lines.field(line, 0))
+  total = @read_count(lines.field(line, 0)) else return
   if total != counted {
-    fail @error("{code} counts {total} lines, but there are {counted}")
+    @miscount("{code} counts {total} lines, but there are {counted}")
   }
 }
 
-fn Checker.read_count(self, text: [u8]) -> Int {
-  text.parse_digits(10) else fail @error("{lines.quoted(text)} isn't a count")
+fn Checker.read_count(edit self, text: [u8]) -> Int? {
+  count = text.parse_digits(10)
+  if count is none { @miscount("{lines.quoted(text)} isn't a count") }
+  count
+}
+
+// Nothing else asks whether counts are ignored, so what's warned of is just what would be refused.
+fn Checker.miscount(edit self, message: Str) {
+  fault = @error(message)
+  if not @ignores_counts { fail fault }
+  @miscounts.push(fault)
 }
 
 fn Checker.check_field_count(self, code: Code, line: [u8], expected: Int) {

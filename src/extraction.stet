@@ -1,5 +1,5 @@
 // Turns a register's lines into the extract's records.
-import ./checker { Checker }
+import ./checker { BadRegister, Checker }
 import ./comparison { Comparison }
 import ./definitions
 import ./layout { CantOmit, Layout }
@@ -126,6 +126,7 @@ pub fn Extraction.add(edit self, line: [u8]) {
 
 pub data Extracted {
   records: List<Record>,
+  miscounts: List<BadRegister>,
   of_no_store: List<Code>,  // The codes that may show the figures of stores that weren't chosen.
   warnings: List<Text>,
   comparison: Comparison,
@@ -196,6 +197,7 @@ pub fn Extraction.finish(take self) -> Extracted {
   of_no_store = if @selection.has_every_store { [] } else { codes_of_no_store(@layout, records) }
   Extracted {
     records,
+    miscounts: @checker.miscounts,
     of_no_store,
     warnings: omissions.map(omission => warning_of(@layout, @selection.chosen, omission)),
     comparison: Comparison {

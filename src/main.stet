@@ -33,6 +33,10 @@ Options is cli.Cli {
 
 fn Options.inputs(self) -> List<Path> { [@register.path(), @layout.path()] }
 
+fn Options.describe(self, fault: BadRegister) -> Text {
+  "{@register}:{fault.line_number}: {fault.message}"
+}
+
 // The extract, or else the report.
 type Output { lines: List<List<u8>>, line_ending: Text, warnings: List<Text> }
 
@@ -60,12 +64,13 @@ fn read_output(options: Options) -> Output {
   var input = io.reader(options.register.path())
   line_ending = peek_line_ending(edit input)
   input.each_line(line => extraction.add(line))
-  Extracted { records, of_no_store, warnings, comparison } = extraction.finish()
+  Extracted { records, miscounts, of_no_store, warnings, comparison } = extraction.finish()
+  miscounted = miscounts.map(fault => options.describe(fault))
   output = if options.compare {
     Output {
       lines: reports.lines_of(comparison, records),
       line_ending,
-      warnings: warnings + reports.of_uncompared(comparison),
+      warnings: miscounted + warnings + reports.of_uncompared(comparison),
     }
   } else {
     copied = of_no_store.map(code => {
@@ -73,7 +78,11 @@ fn read_output(options: Options) -> Output {
     })
 
     differing = reports.of_differences(comparison, records)
-    Output { lines: writer.write(records), line_ending, warnings: copied + warnings + differing }
+    Output {
+      lines: writer.write(records),
+      line_ending,
+      warnings: miscounted + copied + warnings + differing,
+    }
   }
 
   // Whatever fed the pipe may have made the file since, as `tee FILE` does.
@@ -164,7 +173,7 @@ fn main() -> u8 {
   // Nothing is written until the whole register has been read and found sound.
   output = read_output(options) catch e {
     return match e {
-      BadRegister(bad) => report(1, "{options.register}:{bad.line_number}: {bad.message}")
+      BadRegister(bad) => report(1, options.describe(bad))
       UnknownStore(store) => report(1, "{options.register} has no store {lines.quoted(store.name)}")
       BadLayout(bad) => report(2, "{options.layout}:{bad.line_number}: {bad.message}")
       CantOmit(bad) => report(2, "can't omit {lines.quoted(bad.name)}: {bad.reason}")

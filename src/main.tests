@@ -91,7 +91,15 @@ test "openers, closers and the census are rebuilt" with scenarios {
     stale = register.replace("|C001|0|", "|C001|1|").replace("|C990|3|", "|C990|7|")
     write_file("in", stale.replace("|9900|C010|1|\n", ""))
     expect run_command(command) == refused(1, "in:6: C990 counts 7 lines, but there are 3")
-    expect run_command("{command} --ignore-counts") == CommandResult { stdout: register }
+    stderr = miscounted([
+      "6: C990 counts 7 lines, but there are 3",
+      "17: 9990 counts 13 lines, but there are 12",
+      "18: 9999 counts 19 lines, but there are 18",
+      "18: the census counts 0 of C010, but the register has 1",
+      "18: the census counts 10 of 9900, but the register has 9",
+    ])
+
+    expect run_command("{command} --ignore-counts") == CommandResult { stdout: register, stderr }
   })
 }
 
@@ -255,7 +263,7 @@ fn Store.counted_taxes(self) -> List<u8> {
   @receipts.filter(receipt => not receipt.is_canceled).flat_map(receipt => receipt.taxes)
 }
 
-// Its counts are wrong. A store is named by its position, and has at least an empty receipt.
+// A store is named by its position, and has at least an empty receipt.
 fn Chain.register(self) -> Text {
   var text = "|0000|\n|0001|1|\n|0990|0|\n|C001|0|\n"
   for name, store in @stores {
@@ -278,7 +286,7 @@ fn Chain.register(self) -> Text {
     text.add("|E990|0|\n")
   }
 
-  text + "|9001|0|\n|9990|0|\n|9999|0|\n"
+  recounted(text)
 }
 
 // Adds up the last field of an extract's rows, which is a whole number.
@@ -297,7 +305,7 @@ test "each uncanceled record reaches every summary, or there's a warning that it
     write_file("layout", summaries_layout)
     write_file("in", chain.register())
     options = chosen.map(name => "-s {name}").join(" ")
-    ran = run_command("in -l layout --ignore-counts {options}")
+    ran = run_command("in -l layout {options}")
     expect ran.exit_code == 0
 
     all_tax = sold.sum(name => tax_of[name])
@@ -557,7 +565,7 @@ test "fixed text, plain totals and a summary of no store's records are compared"
     |0000|Chain| |0001|1| |0990|3|
     |C001|0| |C010|001| |C170|1,005| |C170|-0,50| |C190|0,51| |C180|ISS|0,505|
     |C010|002| |C170|9,00| |C010|003| |C990|10|
-    |H001|0| |H010|100,00| |H020|90,00| |H990|4| |9001|0| |9990|3| |9999|20|
+    |H001|0| |H010|100,00| |H020|90,00| |H990|4|
     """
 
   stdout = heading + """
@@ -570,8 +578,8 @@ test "fixed text, plain totals and a summary of no store's records are compared"
 
   with_tool(() => {
     write_file("layout", layout)
-    write_file("in", input.replace(" ", "\n"))
-    expect run_command("in -l layout -s 001 -s 003 --compare --ignore-counts")
+    write_file("in", recounted(input.replace(" ", "\n")))
+    expect run_command("in -l layout -s 001 -s 003 --compare")
       == CommandResult { exit_code: 4, stdout }
   })
 }
@@ -594,10 +602,9 @@ test "whatever refuses the extract refuses the report" with scenarios {
 }
 
 test "a report still warns of a missing parent, which isn't a difference" with scenarios {
-  with_example(example_with([("|E010|003|\n|E110|1|18,00|25,80|4,64|\n", "")]), () => {
+  with_example(recounted(example_with([("|E010|003|\n|E110|1|18,00|25,80|4,64|\n", "")])), () => {
     stderr = warning(`store "003"`, "E010", "E110") + e200_uncompared
-    expect run_command("in -l layout -s 003 --compare --ignore-counts")
-      == CommandResult { stdout: heading, stderr }
+    expect run_command("in -l layout -s 003 --compare") == CommandResult { stdout: heading, stderr }
   })
 }
 
@@ -721,8 +728,9 @@ test "an omitted summary isn't reported or warned of, and LINE is still the regi
 }
 
 test "an omitted summary isn't warned of for lacking a parent" with scenarios {
-  with_head_office(head_office_register.replace("|E100|122026|\n|E200|20,00|\n", ""), () => {
-    extract = "in -l layout -s 001 -o out --ignore-counts"
+  input = recounted(head_office_register.replace("|E100|122026|\n|E200|20,00|\n", ""))
+  with_head_office(input, () => {
+    extract = "in -l layout -s 001 -o out"
     stderr = of_no_store("0100 E500 H005 H010")
     expect run_command(extract)
       == CommandResult { stderr: stderr + warning("the extract", "E100", "E200") }

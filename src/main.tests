@@ -987,3 +987,12 @@ test "every fault in the counts is warned of, and without --ignore-counts the fi
       == if faults.first() is some(first) { refused(1, "in:{first}") } else { sound }
   })
 }
+
+test "a blank store is refused as an empty one is, whichever stores are chosen" with scenarios {
+  (store, line) = each(("003", 39), ("002", 32))
+  options = each("-s 003", "-s 001 --ignore-counts", "-s 001 -s ' '", "--compare")
+  with_example(example_with([("|C010|{store}|", "|C010|{each("", " ", "\t ")}|")]), () => {
+    expect run_command("in -l layout {options}")
+      == refused(1, "in:{line}: C010 has no store in STORE")
+  })
+}

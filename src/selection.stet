@@ -51,6 +51,10 @@ spec fn stands_for(owner: Owner, chosen: Set<List<u8>>, store: List<u8>?) -> Boo
   }
 }
 
+spec fn is_blank(name: [u8]) -> Bool {
+  every byte in name { byte is ' ' | '\t' }
+}
+
 // Whether this store wasn't chosen, though a person would take its name for a chosen one's.
 spec fn is_near_miss(chosen: Set<List<u8>>, name: [u8]) -> Bool {
   not chosen.has(name)
@@ -79,10 +83,11 @@ pub type Selection {
   claim if @seen.last() is some(last) { @open_owners.size == last.depth() + 1 }
   claim @has_every_store == not any entry in @seen { names_other_store(entry, @chosen) }
   claim @has_every_store or not @chooses_all
-  // No record is left out just because its store's name is padded differently.
+  // No record is left out just because its store's name is blank, or is padded differently.
   claim every entry in @seen {
     if entry.kind.store_field is some(index) {
-      not is_near_miss(@chosen, lines.field_of(entry.text, index))
+      name = lines.field_of(entry.text, index)
+      not is_blank(name) and not is_near_miss(@chosen, name)
     }
   }
 
@@ -107,7 +112,7 @@ pub fn Selection.owner_of(edit self, kind: Kind, line: [u8], line_number: Int) -
   claim fails
     == if kind.store_field is some(index) {
       name = lines.field_of(line, index)
-      name.is_empty() or not @chooses_all and is_near_miss(@chosen, name)
+      is_blank(name) or not @chooses_all and is_near_miss(@chosen, name)
     } else {
       false
     }

@@ -44,7 +44,7 @@
 - An amount has a decimal comma, no thousands separators, at most six places, and a size below about 9.2 trillion, as does a sum. A single filed figure above that isn't an amount, and is reported as it was filed. An empty amount is zero. Nothing is rounded, and sums are written with two places, or more if they need them.
 - A definition that's missing or given twice is an error only if the extract needs it.
 - Definitions don't nest, nor do stores. A record that belongs to no store can't refer to a store's own definition.
-- Every line has to match the layout's codes, nesting and number of fields, even in a store that wasn't chosen. A record that should name a store and doesn't is refused.
+- Every line has to match the layout's codes, nesting and number of fields, even in a store that wasn't chosen. A record that should name a store, and has nothing there but spaces or tabs, is refused even if `--store` gives that name.
 - Stores, keys and groups are compared byte for byte, even a group by a status, unless it's a `number(...)`. A layout is in UTF-8. Its canceling statuses match in UTF-8 or in Latin-1. There's no `--encoding`.
 - A status's digits are 0 to 9. Its accent may be typed as a separate character, but then it matches only a UTF-8 register that spells it the same way.
 - A block that's left with no records stays, and its opener says 1 in place of 0.

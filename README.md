@@ -30,7 +30,8 @@ with `--compare`.
 
 `--store` is matched byte for byte, so `3` isn't `003`, and `São` typed in UTF-8 isn't a Latin-1
 register's. If the register has both `003` and `003 `, choosing just one is refused, even with
-`--ignore-counts`. Choose both to get them as two stores.
+`--ignore-counts`. Choose both to get them as two stores. A record whose store is empty, or has only
+spaces or tabs, is refused whichever stores are chosen.
 
 The register or the layout may be a pipe, such as /dev/stdin. A pipe doesn't say which file it comes
 from, so then `--out` has to be a new file or a device. Otherwise it replaces any file but an input.
@@ -155,7 +156,7 @@ about what's written apply to runs that aren't refused and don't panic.
 
 | Stage | Proved | Only tested |
 |-|-|-|
-| Stores | No record of another store is kept. Every record of the chosen stores is kept, unchanged and in order, and so is each of the chain's that isn't omitted. After that, only summaries, definitions with what's under them, openers, closers and the census are added, dropped or rewritten. The run is refused if a store that wasn't chosen differs from a chosen one only by spaces or tabs at the ends, or if there's a record after 9999, even in a signature. | That every chosen store is in the register. |
+| Stores | No record of another store is kept. Every record of the chosen stores is kept, unchanged and in order, and so is each of the chain's that isn't omitted. After that, only summaries, definitions with what's under them, openers, closers and the census are added, dropped or rewritten. The run is refused if any store's name is empty or blank, if a store that wasn't chosen differs from a chosen one only by spaces or tabs at the ends, or if there's a record after 9999, even in a signature. | That every chosen store is in the register. |
 | Omitting | The omitted codes are just those that you name and those under them. No record in the extract has one, not even a rebuilt summary. Omitting never costs the extract a chosen store's record or a definition that it needs. Before the register is read, just these codes are refused: one that the layout doesn't declare, `0000`, an opener, and one that names a store or is under one. | That an omitted summary isn't compared or warned of. |
 | Sums | Each sum is exact, and has each of its group's uncanceled sources once. A source adds nothing if it has a canceling status, or is at any depth under a record that has one. Statuses match as described above, whatever their length. | That a status matches in both UTF-8 and Latin-1. |
 | Summaries | Each parent gets one row for each of its own groups, with the sums in the right columns. It gets no others, except the row of zeros in a summary that groups by nothing and has nothing to add up. Sums are left out only if they have no parent, and then they're noted for a warning. | That every summary that isn't omitted is rebuilt, and that the warnings are printed. The text in a row's other columns, and the rows' order and place among their parent's other records. |

@@ -126,7 +126,7 @@ pub fn Selection.owner_of(edit self, kind: Kind, line: [u8], line_number: Int) -
   var owner = @open_owners[..kind.depth()].last() else :chain
   if kind.store_field is some(index) {
     name = lines.field(line, index)
-    if name.is_empty() {
+    if name.trim_chars(padding).is_empty() {
       fail BadRegister { line_number, message: "{kind.code} has no store in {kind.fields[index]}" }
     }
 

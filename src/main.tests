@@ -373,6 +373,8 @@ test "fixed text with an accent is refused, whichever the layout's own encoding"
 
 const heading = "|LINE|STORE|CODE|GROUP|FIELD|FILED|REBUILT|DIFFERENCE|PARENT|\n"
 
+const no_differences = heading + "|END|0|\n"
+
 const e200_uncompared = "store-extract: warning: E200 wasn't compared,"
   + " since it covers the whole chain and some stores weren't chosen\n"
 
@@ -418,7 +420,7 @@ const lost_from_e110 = """
 
 test "a report is printed or saved, and its differences make the exit code 4" with scenarios {
   compare = "in -l layout -s 003 -s 001 --compare"
-  stdout = "{heading}{lost_from_c190}{lost_from_e110}"
+  stdout = "{heading}{lost_from_c190}{lost_from_e110}|END|4|\n"
   with_example(without_3001s_item(), () => {
     expect run_command(compare) == CommandResult { exit_code: 4, stdout, stderr: e200_uncompared }
     expect run_command("{compare} -o out")
@@ -466,11 +468,11 @@ test "with no --store, every store is compared" with scenarios {
     """
 
   with_example(example_register, () => {
-    expect run_command("in -l layout --compare") == CommandResult { stdout: heading }
+    expect run_command("in -l layout --compare") == CommandResult { stdout: no_differences }
     write_file("in", without_3001s_item())
     expect run_command("in -l layout --compare") == CommandResult {
       exit_code: 4,
-      stdout: heading + lost_from_c190 + of_chain + lost_from_e110,
+      stdout: heading + lost_from_c190 + of_chain + lost_from_e110 + "|END|6|\n",
     }
   })
 }
@@ -487,7 +489,7 @@ test "every store includes each spelling of a name, in its own bytes, or may be 
 
     write_file("layout", "record 0000 has NAME\nrecord C010 has NOTE")
     write_file("in", register)
-    expect run_command("in -l layout --compare") == CommandResult { stdout: heading }
+    expect run_command("in -l layout --compare") == CommandResult { stdout: no_differences }
   })
 }
 
@@ -506,7 +508,7 @@ test "rows that agree by value don't differ, and other stores' amounts aren't re
 
   with_example(input, () => {
     expect run_command("in -l layout -s 001 --compare")
-      == CommandResult { stdout: heading, stderr: e200_uncompared }
+      == CommandResult { stdout: no_differences, stderr: e200_uncompared }
   })
 }
 
@@ -537,6 +539,7 @@ test "a report has each kind of difference, with the register's line endings" wi
     |30|001|C190|CFOP=5102 RATE=7,00|TAX|1,30|0,00|-1,30|C100|1||02|1002|02122026|18,50|
     |53|003|E110|OPERATION=1 RATE=18,00|AMOUNT|51,60|25,80|-25,80|E010|003|
     |53|003|E110|OPERATION=1 RATE=18,00|TAX|9,28|4,64|-4,64|E010|003|
+    |END|10|
 
     """
 
@@ -573,6 +576,7 @@ test "fixed text, plain totals and a summary of no store's records are compared"
     |5|001|C180|KIND=ISS|TAX|0,505|0,00|-0,505|C010|001|
     |5|001|C190||TAX|0,51|0,505|-0,005|C010|001|
     |14||H020||VALUE|90,00|100,00|10,00|H001|0|
+    |END|4|
 
     """
 
@@ -604,7 +608,8 @@ test "whatever refuses the extract refuses the report" with scenarios {
 test "a report still warns of a missing parent, which isn't a difference" with scenarios {
   with_example(recounted(example_with([("|E010|003|\n|E110|1|18,00|25,80|4,64|\n", "")])), () => {
     stderr = warning(`store "003"`, "E010", "E110") + e200_uncompared
-    expect run_command("in -l layout -s 003 --compare") == CommandResult { stdout: heading, stderr }
+    expect run_command("in -l layout -s 003 --compare")
+      == CommandResult { stdout: no_differences, stderr }
   })
 }
 
@@ -717,11 +722,12 @@ test "a record can be omitted without its parent, as can a summary or an unused 
 test "an omitted summary isn't reported or warned of, and LINE is still the register's"
     with scenarios {
   input = head_office_register.replace("|C190|6,00|", "|C190|6,50|").replace("|20,00|", "|20,50|")
-  stdout = "{heading}|13|002|C190||AMOUNT|6,50|6,00|-0,50|C100|2001|\n"
+  stdout = "{heading}|13|002|C190||AMOUNT|6,50|6,00|-0,50|C100|2001|\n|END|1|\n"
   omit = each("--omit 0100 --omit E100", "--omit E200")
   with_head_office(input, () => {
     expect run_command("in -l layout --compare {omit}") == CommandResult { exit_code: 4, stdout }
-    expect run_command("in -l layout --compare -s 001 {omit}") == CommandResult { stdout: heading }
+    expect run_command("in -l layout --compare -s 001 {omit}")
+      == CommandResult { stdout: no_differences }
     expect run_command("in -l layout -s 001 -s 002 -o out {omit}")
       == CommandResult { stderr: differs(`C190 of store "002"`, "1 sum") }
   })
@@ -835,7 +841,7 @@ test "a receipt is canceled however its status is padded, and keeps its bytes" w
   with_example(example_with([("|02|1002|", status)]), () => {
     expect run_command("in -l layout -s 001 -s 003")
       == CommandResult { stdout: example_extract.utf8_lossy().replace("|02|1002|", status) }
-    expect run_command("in -l layout --compare") == CommandResult { stdout: heading }
+    expect run_command("in -l layout --compare") == CommandResult { stdout: no_differences }
   })
 }
 
@@ -893,7 +899,7 @@ test "a report warns of ignored counts too, but a run that fails doesn't" with s
   with_example(example_with([("|C170|SABAO|2|25,80|5102|18|4,64|\n", "")]), () => {
     expect run_command(compare) == CommandResult {
       exit_code: 4,
-      stdout: "{heading}{lost_from_c190}{lost_from_e110}",
+      stdout: "{heading}{lost_from_c190}{lost_from_e110}|END|4|\n",
       stderr: faults + e200_uncompared,
     }
 

@@ -152,11 +152,12 @@ for chosen in ["007", "031"], STORES:
     assert filecmp.cmp("out", "expected", shallow=False), f"the extract of {chosen} differs"
 
 assert run("register", "--compare") == (0, [])
-assert Path("out").read_bytes() == f"{HEADING}\r\n".encode()
+assert Path("out").read_bytes() == f"{HEADING}\r\n|END|0|\r\n".encode()
 
 with open("report", "w", encoding="latin-1", newline="\r\n") as report:
     print(HEADING, file=report)
     misfiled = misfile(report)
+    print(f"|END|{sum(misfiled.values())}|", file=report)
 assert run("misfiled", "--compare") == (4, [])
 assert filecmp.cmp("out", "report", shallow=False), "the report differs"
 

@@ -89,7 +89,8 @@ piped_report() { cat register | "$PROGRAM" /dev/stdin --layout layout --compare 
 expect_exit 2 piped_report --out register
 cmp register "$examples/december.txt"
 expect_exit 0 piped_report --out new-report
-[ "$(cat new-report)" = "|LINE|STORE|CODE|GROUP|FIELD|FILED|REBUILT|DIFFERENCE|PARENT|" ]
+[ "$(cat new-report)" = "|LINE|STORE|CODE|GROUP|FIELD|FILED|REBUILT|DIFFERENCE|PARENT|
+|END|0|" ]
 [ ! -s err ]
 
 # It's still the register's own name if standard output leads there too.

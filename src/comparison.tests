@@ -185,9 +185,10 @@ test "the report and the warnings match the model's" (
 
   for line in register.lines { extraction.add(encoding.encode(line)) }
   extract = extraction.finish()
+  differences = compared.flat_map(parent => parent.report_lines())
   expect report.lines_of(extract.comparison, extract.records)[1..]
       .map(line => encoding.decode(line))
-    == compared.flat_map(parent => parent.report_lines())
+    == differences + ["|END|{differences.size}|"]
   expect report.of_differences(extract.comparison, extract.records)
     == model_warnings(compared, chosen)
   expect report.of_uncompared(extract.comparison).size == Int(chosen.size < 3 and not omits_e200)

@@ -10,6 +10,11 @@ const heading = "|LINE|STORE|CODE|GROUP|FIELD|FILED|REBUILT|DIFFERENCE|PARENT|"
 
 // Returns the heading and a line for each difference, without their line endings.
 pub fn lines_of(comparison: Comparison, extract: [Record]) -> List<List<u8>> {
+  // The last line counts the differences, and a report that's cut off has no line like it.
+  claim result.size >= 2
+    and result[result.size - 1] == "|END|".bytes + decimal(result.size - 2) + ['|']
+  claim every line in result[..result.size - 1] { line is not ['|', 'E', ..] }
+
   var numbered: List<(Int, List<u8>)> = [(0, copy heading.bytes)]
   for _, kind in comparison.layout.kinds {
     comparison.each_difference(kind, extract, (parent, difference) => {

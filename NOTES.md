@@ -12,7 +12,7 @@
 5. The closing census counts every line exactly, including its own.
 6. A run that fails leaves no extract or report that looks complete, and no run changes the register, unless it's piped in and the shell appends the run's output to it. `--out` never replaces it, however it was handed over.
 7. An uncanceled record of a chosen store reaches every summary that's made from its kind and isn't omitted, or there's a warning that it didn't.
-8. The report has every figure of a compared summary that the extract changes, and no other. Where FILED is an amount, FILED plus DIFFERENCE is what the extract says.
+8. The report has every figure of a compared summary that the extract changes, and no other. Where FILED is an amount, FILED plus DIFFERENCE is what the extract says. Its last line, and no other, is `|END|N|`, where N counts its lines of differences.
 9. An extraction warns of differences just when `--compare` would find some for those stores.
 10. Comparing never changes an extract, and never refuses a run. Whatever refuses the extract refuses the report.
 11. Other stores' records aren't held in memory, and their amounts aren't read.

@@ -118,10 +118,12 @@ That writes a report in place of the extract, with the same line endings and the
 `--out`. It covers the stores that you choose, or every store if there's no `--store`. With `--omit`,
 it reports on the extract that the same options would write. The exit code is 0 if nothing differs,
 and otherwise 4. Whatever refuses the extract refuses the report, and ignored counts and missing
-parents are still warned of. The report has this heading, and a line for each sum that differs:
+parents are still warned of. The report has this heading, a line for each sum that differs, and a
+last line that counts those, even if there are none. A report without it was cut off.
 
     |LINE|STORE|CODE|GROUP|FIELD|FILED|REBUILT|DIFFERENCE|PARENT|
     |40|003|C190|CFOP=5102 RATE=18,00|TAX|4,64|0,00|-4,64|C100|1||00|3001|05122026|25,80|
+    |END|1|
 
 | Column | Meaning |
 |-|-|

@@ -74,11 +74,11 @@ pub fn extracted(layout: Str, records: Str, stores: Str, omit: Str = "") -> Text
     .join(" ")
 }
 
-// Returns the lines of the report after its heading, and then what's said of uncompared summaries.
+// Returns the report's lines of differences, and then what's said of uncompared summaries.
 pub fn reported(layout: Str, records: Str, stores: Str, omit: Str = "") -> List<Text> {
   kept = extraction_of(layout_of(layout, omit), register_of(records), stores).finish()
-  report.lines_of(kept.comparison, kept.records)[1..].map(line => line.utf8_lossy())
-    + report.of_uncompared(kept.comparison)
+  whole = report.lines_of(kept.comparison, kept.records).map(line => line.utf8_lossy())
+  whole[1..whole.size - 1] + report.of_uncompared(kept.comparison)
 }
 
 // A register may be in either encoding.

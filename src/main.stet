@@ -191,6 +191,6 @@ fn main() -> u8 {
 
   for warning in output.warnings { warn(warning) }
 
-  // A report always has its heading.
-  if options.compare and output.lines.size > 1 { 4 } else { 0 }
+  // A report always has its heading and its END.
+  if options.compare and output.lines.size > 2 { 4 } else { 0 }
 }

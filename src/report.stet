@@ -8,16 +8,22 @@ import ./records { Record }
 
 const heading = "|LINE|STORE|CODE|GROUP|FIELD|FILED|REBUILT|DIFFERENCE|PARENT|"
 
-// Returns the heading and a line for each difference, without their line endings.
+spec fn starts_like_end(line: [u8]) -> Bool { line is ['|', 'E', ..] }
+
+// Returns the heading, a line for each difference and their count, without line endings.
 pub fn lines_of(comparison: Comparison, extract: [Record]) -> List<List<u8>> {
   // The last line counts the differences, and a report that's cut off has no line like it.
   claim result.size >= 2
     and result[result.size - 1] == "|END|".bytes + decimal(result.size - 2) + ['|']
-  claim every line in result[..result.size - 1] { line is not ['|', 'E', ..] }
+  claim every line in result[..result.size - 1] { not starts_like_end(line) }
 
   var numbered: List<(Int, List<u8>)> = [(0, copy heading.bytes)]
   for _, kind in comparison.layout.kinds {
+    invariant numbered.size > 0 and every line in numbered { not starts_like_end(line.1) }
+
     comparison.each_difference(kind, extract, (parent, difference) => {
+      invariant numbered.size > 0 and every line in numbered { not starts_like_end(line.1) }
+
       numbered.push((parent.line_number, line_of(comparison.stores, kind, parent, difference)))
     })
   }
@@ -25,11 +31,19 @@ pub fn lines_of(comparison: Comparison, extract: [Record]) -> List<List<u8>> {
   // The sort is stable, so one parent's lines stay in the layout's order.
   numbered.sort_by_int(line => line.0)
   var texts = List<List<u8>>()
-  for (_, text) in take numbered { texts.push(text) }
+  for (_, text) in take numbered {
+    invariant every line in texts { not starts_like_end(line) }
+
+    texts.push(text)
+  }
+
+  texts.push(concat(["|END|{texts.size - 1}|"]))
   texts
 }
 
 fn line_of(stores: [List<u8>], kind: Kind, parent: Record, difference: Difference) -> List<u8> {
+  claim not starts_like_end(result)
+
   (filed, change) = match difference.filed {
     :total(total) => {
       (amounts.format_total(total).into_bytes(), amounts.format_total(difference.rebuilt - total))

@@ -22,8 +22,6 @@ pub fn lines_of(comparison: Comparison, extract: [Record]) -> List<List<u8>> {
     invariant numbered.size > 0 and every line in numbered { not starts_like_end(line.1) }
 
     comparison.each_difference(kind, extract, (parent, difference) => {
-      invariant numbered.size > 0 and every line in numbered { not starts_like_end(line.1) }
-
       numbered.push((parent.line_number, line_of(comparison.stores, kind, parent, difference)))
     })
   }
@@ -31,11 +29,7 @@ pub fn lines_of(comparison: Comparison, extract: [Record]) -> List<List<u8>> {
   // The sort is stable, so one parent's lines stay in the layout's order.
   numbered.sort_by_int(line => line.0)
   var texts = List<List<u8>>()
-  for (_, text) in take numbered {
-    invariant every line in texts { not starts_like_end(line) }
-
-    texts.push(text)
-  }
+  for (_, text) in take numbered { texts.push(text) }
 
   texts.push(concat(["|END|{texts.size - 1}|"]))
   texts

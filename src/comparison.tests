@@ -1,6 +1,6 @@
 // Compares whole reports and warnings with a slow, plain model that's written from README.md.
 import ./extraction { Extraction }
-import ./helpers { Encoding }
+import ./helpers { Encoding, money }
 import ./layout_file
 import ./report
 
@@ -114,10 +114,6 @@ fn Month.register(self) -> Register {
 
   register.lines.append(["|E990|0|", "|9001|0|", "|9990|0|", "|9999|0|"])
   register
-}
-
-fn money(cents: Int) -> Text {
-  "{if cents < 0 { "-" } else { "" }}{cents.abs() / 100},{(cents.abs() % 100).zero_pad(2)}"
 }
 
 fn Parent.report_lines(self) -> List<Text> {

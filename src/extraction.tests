@@ -1,5 +1,5 @@
 // Compares whole extracts with a slow, plain model that's written from SPEC.md and README.md.
-import ./helpers { Encoding, extracted, reported }
+import ./helpers { Encoding, extracted, money, reported }
 import ./layout { CantOmit }
 import ./layout_file
 import ./report
@@ -61,10 +61,6 @@ data Product { unit: Id?, ingredients: List<Ingredient> }
 data Item { product: Id, status: Status, rate: Id, cents: i32, fees: List<i32> }
 data Receipt { store: Id, status: Status, items: List<Item> }
 data Month { products: [Product; 4], receipts: List<Receipt> }
-
-fn money(cents: Int) -> Text {
-  "{if cents < 0 { "-" } else { "" }}{cents.abs() / 100},{(cents.abs() % 100).zero_pad(2)}"
-}
 
 fn rate_rows(code: Str, items: [Item]) -> List<Text> {
   var rates = List<Id>()

@@ -6,18 +6,24 @@ import ./lines
 import ./report
 import ./selection { UnknownStore }
 
-// Frames records that are given with spaces or newlines between them, and without their outer
-// pipes.
+// Tests pack records with spaces or newlines between them, without their outer pipes, and with _
+// for a space in a field. This gives each a line of its own.
+pub fn unpacked(records: Str) -> Text {
+  packed = records.replace("\n", " ").split(' ').filter(record => not record.is_empty())
+  packed.map(record => "|{record.replace("_", " ")}|\n").join("")
+}
+
+// Puts a frame around packed records. Its counts are wrong.
 pub fn register_of(records: Str) -> List<Text> {
   var register: List<Text> = ["|0000|", "|0001|0|"], block: u8 = '0'
-  for record in records.words() {
-    if record[0] != block {
+  for line in unpacked(records).lines() {
+    if line[1] != block {
       register.push("|{lines.closer_of(block)}|0|")
-      block = record[0]
+      block = line[1]
       register.push("|{lines.opener_of(block)}|0|")
     }
 
-    register.push("|{record}|")
+    register.push(line)
   }
 
   register + ["|{lines.closer_of(block)}|0|", "|9001|0|", "|9990|0|", "|9999|0|"]
@@ -54,8 +60,7 @@ fn extraction_of(layout: Layout, register: [Text], stores: Str) -> Extraction {
   extraction
 }
 
-// Extracts stores from records in the form that register_of takes. The answer has the same form, or
-// says why it failed.
+// Extracts stores from packed records. The answer is packed too, or says why it failed.
 pub fn extracted(layout: Str, records: Str, stores: Str, omit: Str = "") -> Text {
   register = register_of(records)
   parsed = layout_of(layout, omit)
@@ -79,6 +84,10 @@ pub fn reported(layout: Str, records: Str, stores: Str, omit: Str = "") -> List<
   kept = extraction_of(layout_of(layout, omit), register_of(records), stores).finish()
   whole = report.lines_of(kept.comparison, kept.records).map(line => line.utf8_lossy())
   whole[1..whole.size - 1] + report.of_uncompared(kept.comparison)
+}
+
+pub fn money(cents: Int) -> Text {
+  "{if cents < 0 { "-" } else { "" }}{cents.abs() / 100},{(cents.abs() % 100).zero_pad(2)}"
 }
 
 // A register may be in either encoding.

@@ -1,7 +1,7 @@
 // These tests run the real main on a simulated machine.
 import server/scenarios { CommandResult, check_all_or_nothing, read_file, read_file_bytes }
 import server/scenarios { run_command, write_file }
-import ./helpers { Encoding, recounted, register_of }
+import ./helpers { Encoding, recounted, register_of, unpacked }
 import ./samples { Rule, Sample, accepted_rules, layout_with, sample_records }
 
 const layout_text = """
@@ -564,12 +564,12 @@ test "fixed text, plain totals and a summary of no store's records are compared"
       summarizes H010 as sum(VALUE)
     """
 
-  input = """
-    |0000|Chain| |0001|1| |0990|3|
-    |C001|0| |C010|001| |C170|1,005| |C170|-0,50| |C190|0,51| |C180|ISS|0,505|
-    |C010|002| |C170|9,00| |C010|003| |C990|10|
-    |H001|0| |H010|100,00| |H020|90,00| |H990|4|
-    """
+  input = unpacked("""
+    0000|Chain 0001|1 0990|3
+    C001|0 C010|001 C170|1,005 C170|-0,50 C190|0,51 C180|ISS|0,505 C010|002 C170|9,00 C010|003
+    C990|10
+    H001|0 H010|100,00 H020|90,00 H990|4
+    """)
 
   stdout = heading + """
     |5|001|C180|KIND=ICMS|TAX|0,00|0,505|0,505|C010|001|
@@ -582,7 +582,7 @@ test "fixed text, plain totals and a summary of no store's records are compared"
 
   with_tool(() => {
     write_file("layout", layout)
-    write_file("in", recounted(input.replace(" ", "\n")))
+    write_file("in", recounted(input))
     expect run_command("in -l layout -s 001 -s 003 --compare")
       == CommandResult { exit_code: 4, stdout }
   })
@@ -634,21 +634,17 @@ const head_office_layout = """
   record H500 has REMARK
   """
 
-// Gives each record a line of its own.
-fn unpacked(records: Str) -> Text { records.replace("| |", "|\n|") + "\n" }
-
 const head_office_register = unpacked("""
-  |0000|Bom Dia|
-  |0001|0| |0100|Contabil Sul| |0200|ARROZ|Arroz branco| |0200|LEITE|Leite integral| |0990|6|
-  |C001|0| |C010|001| |C100|1001| |C170|ARROZ|14,00| |C190|14,00| |C010|002| |C100|2001|
-  |C170|LEITE|6,00| |C190|6,00| |C990|10|
-  |E001|0| |E100|122026| |E200|20,00| |E500|987654,32| |E990|5|
-  |H001|0| |H005|31122026|800,00| |H010|Norte|300,00| |H010|Sul|500,00| |H990|5|
-  |9001|0| |9900|0000|1| |9900|0001|1| |9900|0100|1| |9900|0200|2| |9900|0990|1| |9900|C001|1|
-  |9900|C010|2| |9900|C100|2| |9900|C170|2| |9900|C190|2| |9900|C990|1| |9900|E001|1|
-  |9900|E100|1| |9900|E200|1| |9900|E500|1| |9900|E990|1| |9900|H001|1| |9900|H005|1|
-  |9900|H010|2| |9900|H990|1| |9900|9001|1| |9900|9900|24| |9900|9990|1| |9900|9999|1| |9990|27|
-  |9999|53|
+  0000|Bom_Dia
+  0001|0 0100|Contabil_Sul 0200|ARROZ|Arroz_branco 0200|LEITE|Leite_integral 0990|6
+  C001|0 C010|001 C100|1001 C170|ARROZ|14,00 C190|14,00 C010|002 C100|2001 C170|LEITE|6,00 C190|6,00
+  C990|10
+  E001|0 E100|122026 E200|20,00 E500|987654,32 E990|5
+  H001|0 H005|31122026|800,00 H010|Norte|300,00 H010|Sul|500,00 H990|5
+  9001|0 9900|0000|1 9900|0001|1 9900|0100|1 9900|0200|2 9900|0990|1 9900|C001|1 9900|C010|2
+  9900|C100|2 9900|C170|2 9900|C190|2 9900|C990|1 9900|E001|1 9900|E100|1 9900|E200|1 9900|E500|1
+  9900|E990|1 9900|H001|1 9900|H005|1 9900|H010|2 9900|H990|1 9900|9001|1 9900|9900|24 9900|9990|1
+  9900|9999|1 9990|27 9999|53
   """)
 
 fn with_head_office(input: Str, scene: fn()) {
@@ -662,15 +658,15 @@ fn with_head_office(input: Str, scene: fn()) {
 test "omitted records are left out, and the closers and the census count what's left"
     with scenarios {
   stdout = unpacked("""
-    |0000|Bom Dia|
-    |0001|0| |0200|ARROZ|Arroz branco| |0990|4|
-    |C001|0| |C010|001| |C100|1001| |C170|ARROZ|14,00| |C190|14,00| |C990|6|
-    |E001|0| |E100|122026| |E200|14,00| |E990|4|
-    |H001|0| |H005|31122026|800,00| |H010|Norte|300,00| |H010|Sul|500,00| |H990|5|
-    |9001|0| |9900|0000|1| |9900|0001|1| |9900|0200|1| |9900|0990|1| |9900|C001|1| |9900|C010|1|
-    |9900|C100|1| |9900|C170|1| |9900|C190|1| |9900|C990|1| |9900|E001|1| |9900|E100|1|
-    |9900|E200|1| |9900|E990|1| |9900|H001|1| |9900|H005|1| |9900|H010|2| |9900|H990|1|
-    |9900|9001|1| |9900|9900|22| |9900|9990|1| |9900|9999|1| |9990|25| |9999|44|
+    0000|Bom_Dia
+    0001|0 0200|ARROZ|Arroz_branco 0990|4
+    C001|0 C010|001 C100|1001 C170|ARROZ|14,00 C190|14,00 C990|6
+    E001|0 E100|122026 E200|14,00 E990|4
+    H001|0 H005|31122026|800,00 H010|Norte|300,00 H010|Sul|500,00 H990|5
+    9001|0 9900|0000|1 9900|0001|1 9900|0200|1 9900|0990|1 9900|C001|1 9900|C010|1 9900|C100|1
+    9900|C170|1 9900|C190|1 9900|C990|1 9900|E001|1 9900|E100|1 9900|E200|1 9900|E990|1 9900|H001|1
+    9900|H005|1 9900|H010|2 9900|H990|1 9900|9001|1 9900|9900|22 9900|9990|1 9900|9999|1 9990|25
+    9999|44
     """)
 
   with_head_office(head_office_register, () => {
@@ -681,15 +677,15 @@ test "omitted records are left out, and the closers and the census count what's 
 
 test "a block that's left with no records stays, and its opener says 1" with scenarios {
   stdout = unpacked("""
-    |0000|Bom Dia|
-    |0001|0| |0100|Contabil Sul| |0200|LEITE|Leite integral| |0990|5|
-    |C001|0| |C010|002| |C100|2001| |C170|LEITE|6,00| |C190|6,00| |C990|6|
-    |E001|0| |E100|122026| |E200|6,00| |E500|987654,32| |E990|5|
-    |H001|1| |H990|2|
-    |9001|0| |9900|0000|1| |9900|0001|1| |9900|0100|1| |9900|0200|1| |9900|0990|1| |9900|C001|1|
-    |9900|C010|1| |9900|C100|1| |9900|C170|1| |9900|C190|1| |9900|C990|1| |9900|E001|1|
-    |9900|E100|1| |9900|E200|1| |9900|E500|1| |9900|E990|1| |9900|H001|1| |9900|H990|1|
-    |9900|9001|1| |9900|9900|22| |9900|9990|1| |9900|9999|1| |9990|25| |9999|43|
+    0000|Bom_Dia
+    0001|0 0100|Contabil_Sul 0200|LEITE|Leite_integral 0990|5
+    C001|0 C010|002 C100|2001 C170|LEITE|6,00 C190|6,00 C990|6
+    E001|0 E100|122026 E200|6,00 E500|987654,32 E990|5
+    H001|1 H990|2
+    9001|0 9900|0000|1 9900|0001|1 9900|0100|1 9900|0200|1 9900|0990|1 9900|C001|1 9900|C010|1
+    9900|C100|1 9900|C170|1 9900|C190|1 9900|C990|1 9900|E001|1 9900|E100|1 9900|E200|1 9900|E500|1
+    9900|E990|1 9900|H001|1 9900|H990|1 9900|9001|1 9900|9900|22 9900|9990|1 9900|9999|1 9990|25
+    9999|43
     """)
 
   with_head_office(head_office_register, () => {
@@ -701,16 +697,16 @@ test "a block that's left with no records stays, and its opener says 1" with sce
 test "a record can be omitted without its parent, as can a summary or an unused code"
     with scenarios {
   stdout = unpacked("""
-    |0000|Bom Dia|
-    |0001|0| |0100|Contabil Sul| |0200|ARROZ|Arroz branco| |0200|LEITE|Leite integral| |0990|6|
-    |C001|0| |C010|001| |C100|1001| |C170|ARROZ|14,00| |C190|14,00| |C010|002| |C100|2001|
-    |C170|LEITE|6,00| |C190|6,00| |C990|10|
-    |E001|0| |E100|122026| |E500|987654,32| |E990|4|
-    |H001|0| |H005|31122026|800,00| |H990|3|
-    |9001|0| |9900|0000|1| |9900|0001|1| |9900|0100|1| |9900|0200|2| |9900|0990|1| |9900|C001|1|
-    |9900|C010|2| |9900|C100|2| |9900|C170|2| |9900|C190|2| |9900|C990|1| |9900|E001|1|
-    |9900|E100|1| |9900|E500|1| |9900|E990|1| |9900|H001|1| |9900|H005|1| |9900|H990|1|
-    |9900|9001|1| |9900|9900|22| |9900|9990|1| |9900|9999|1| |9990|25| |9999|48|
+    0000|Bom_Dia
+    0001|0 0100|Contabil_Sul 0200|ARROZ|Arroz_branco 0200|LEITE|Leite_integral 0990|6
+    C001|0 C010|001 C100|1001 C170|ARROZ|14,00 C190|14,00 C010|002 C100|2001 C170|LEITE|6,00
+    C190|6,00 C990|10
+    E001|0 E100|122026 E500|987654,32 E990|4
+    H001|0 H005|31122026|800,00 H990|3
+    9001|0 9900|0000|1 9900|0001|1 9900|0100|1 9900|0200|2 9900|0990|1 9900|C001|1 9900|C010|2
+    9900|C100|2 9900|C170|2 9900|C190|2 9900|C990|1 9900|E001|1 9900|E100|1 9900|E500|1 9900|E990|1
+    9900|H001|1 9900|H005|1 9900|H990|1 9900|9001|1 9900|9900|22 9900|9990|1 9900|9999|1 9990|25
+    9999|48
     """)
 
   with_head_office(head_office_register, () => {
@@ -847,12 +843,12 @@ test "a receipt is canceled however its status is padded, and keeps its bytes" w
 
 test "statuses match by value however long they are, but 20 and an empty one don't" with scenarios {
   added = unpacked("""
-    |C100|1||2|3002|05122026|10,00| |C170|SABAO|1|10,00|5102|10|1,00|
-    |C100|1||02 |3003|05122026|20,00| |C170|SABAO|1|20,00|5102|10|2,00|
-    |C100|1||\t003|3004|05122026|40,00| |C170|SABAO|1|40,00|5102|10|4,00|
-    |C100|1||20|3005|05122026|80,00| |C170|SABAO|1|80,00|5102|10|8,00|
-    |C100|1|||3006|05122026|160,00| |C170|SABAO|1|160,00|5102|10|16,00|
-    |C100|1||0000000000000000000000002|3007|05122026|320,00| |C170|SABAO|1|320,00|5102|10|32,00|
+    C100|1||2|3002|05122026|10,00 C170|SABAO|1|10,00|5102|10|1,00
+    C100|1||02_|3003|05122026|20,00 C170|SABAO|1|20,00|5102|10|2,00
+    C100|1||\t003|3004|05122026|40,00 C170|SABAO|1|40,00|5102|10|4,00
+    C100|1||20|3005|05122026|80,00 C170|SABAO|1|80,00|5102|10|8,00
+    C100|1|||3006|05122026|160,00 C170|SABAO|1|160,00|5102|10|16,00
+    C100|1||0000000000000000000000002|3007|05122026|320,00 C170|SABAO|1|320,00|5102|10|32,00
     """)
 
   summarized = added

@@ -1,42 +1,15 @@
 // These tests run the real main on a simulated machine.
 import server/scenarios { CommandResult, check_all_or_nothing, read_file, read_file_bytes }
 import server/scenarios { run_command, write_file }
+import ./command/inputs { edited, example_extract, example_layout, example_register, example_with }
+import ./command/inputs { extract_north, head_office_layout, head_office_register, item_of_003 }
+import ./command/inputs { layout_without_e200s_rule, small_layout, small_register, taxes_of_003 }
 import ./helpers { Encoding, recounted, register_of, unpacked }
 import ./samples { Rule, Sample, accepted_rules, layout_with, sample_records }
 
-const layout_text = """
-  record 0000 has NAME
-  record C010 has STORE
-    store STORE
-  """
-
-const register = """
-  |0000|Chain|
-  |0001|1|
-  |0990|3|
-  |C001|0|
-  |C010|north|
-  |C990|3|
-  |9001|0|
-  |9900|0000|1|
-  |9900|0001|1|
-  |9900|0990|1|
-  |9900|C001|1|
-  |9900|C010|1|
-  |9900|C990|1|
-  |9900|9001|1|
-  |9900|9900|10|
-  |9900|9990|1|
-  |9900|9999|1|
-  |9990|13|
-  |9999|19|
-
-  """
-
-const command = "in -l layout -s north"
-
-fn with_tool(scene: fn()) {
-  scenarios.run(main, autostart: false, files: [("layout", layout_text), ("in", register)], scene)
+// The layout is in the file `layout`, and the register in `in`.
+pub fn with_files(layout: [u8], register: [u8], scene: fn()) {
+  scenarios.run(main, autostart: false, files: [("layout", layout), ("in", register)], scene)
 }
 
 fn refused(exit_code: Int, message: Str) -> CommandResult {
@@ -44,16 +17,16 @@ fn refused(exit_code: Int, message: Str) -> CommandResult {
 }
 
 test "the extract is printed or saved" with scenarios {
-  with_tool(() => {
-    expect run_command(command) == CommandResult { stdout: register }
-    expect run_command("{command} -o out") == CommandResult {}
-    expect read_file("out") == register
+  with_files(small_layout, small_register, () => {
+    expect run_command(extract_north) == CommandResult { stdout: small_register }
+    expect run_command("{extract_north} -o out") == CommandResult {}
+    expect read_file("out") == small_register
   })
 }
 
 test "the stores have to be named, and to exist" with scenarios {
-  with_tool(() => {
-    expect run_command("{command} --store south") == refused(1, `in has no store "south"`)
+  with_files(small_layout, small_register, () => {
+    expect run_command("{extract_north} --store south") == refused(1, `in has no store "south"`)
     expect run_command("in -l layout")
       == refused(2, "--store: has to be given at least once (see --help)")
   })
@@ -61,36 +34,32 @@ test "the stores have to be named, and to exist" with scenarios {
 
 test "Latin-1 and CR LF are kept, however long the first line is" with scenarios {
   name = concat(["S", [u8(0xe3)], "o".repeat(each(1, 4086, 4087, 4088, 70_000))])
-  windows = register.replace("\n", "\r\n").bytes.replace("Chain", name)
-  with_tool(() => {
-    write_file("in", windows)
-    expect run_command("{command} -o out") == CommandResult {}
+  windows = small_register.replace("\n", "\r\n").bytes.replace("Chain", name)
+  with_files(small_layout, windows, () => {
+    expect run_command("{extract_north} -o out") == CommandResult {}
     expect read_file_bytes("out") == windows
   })
 }
 
 test "a CR inside the first line doesn't change how lines end" with scenarios {
-  with_tool(() => {
-    odd = register.replace("Chain", "Ch\rain")
-    write_file("in", odd)
-    expect run_command(command) == CommandResult { stdout: odd }
+  odd = small_register.replace("Chain", "Ch\rain")
+  with_files(small_layout, odd, () => {
+    expect run_command(extract_north) == CommandResult { stdout: odd }
   })
 }
 
 test "a register that ends within its first line is refused" with scenarios {
-  with_tool(() => {
-    write_file("in", "")
-    expect run_command(command) == refused(1, "in:1: the register ends before its 9999")
+  with_files(small_layout, "", () => {
+    expect run_command(extract_north) == refused(1, "in:1: the register ends before its 9999")
     write_file("in", "|0000|Chain|")
-    expect run_command(command) == refused(1, "in:2: the register ends before its 9999")
+    expect run_command(extract_north) == refused(1, "in:2: the register ends before its 9999")
   })
 }
 
 test "openers, closers and the census are rebuilt" with scenarios {
-  with_tool(() => {
-    stale = register.replace("|C001|0|", "|C001|1|").replace("|C990|3|", "|C990|7|")
-    write_file("in", stale.replace("|9900|C010|1|\n", ""))
-    expect run_command(command) == refused(1, "in:6: C990 counts 7 lines, but there are 3")
+  stale = small_register.replace("|C001|0|", "|C001|1|").replace("|C990|3|", "|C990|7|")
+  with_files(small_layout, stale.replace("|9900|C010|1|\n", ""), () => {
+    expect run_command(extract_north) == refused(1, "in:6: C990 counts 7 lines, but there are 3")
     stderr = miscounted([
       "6: C990 counts 7 lines, but there are 3",
       "17: 9990 counts 13 lines, but there are 12",
@@ -99,82 +68,75 @@ test "openers, closers and the census are rebuilt" with scenarios {
       "18: the census counts 10 of 9900, but the register has 9",
     ])
 
-    expect run_command("{command} --ignore-counts") == CommandResult { stdout: register, stderr }
+    expect run_command("{extract_north} --ignore-counts")
+      == CommandResult { stdout: small_register, stderr }
   })
 }
 
 test "a bad register leaves the output as it was" with scenarios {
-  with_tool(() => {
-    write_file("in", register.replace("|9999|19|\n", ""))
+  with_files(small_layout, small_register.replace("|9999|19|\n", ""), () => {
     write_file("out", "earlier")
-    expect run_command("{command} -o out") == refused(1, "in:19: the register ends before its 9999")
+    expect run_command("{extract_north} -o out")
+      == refused(1, "in:19: the register ends before its 9999")
     expect read_file("out") == "earlier"
   })
 }
 
 test "a second register isn't taken for part of the first one's signature" with scenarios {
-  with_tool(() => {
+  with_files(small_layout, small_register, () => {
     signature = concat(["SBRCAAEPDR", [u8(0x30), 0x82, '\n', 0xff, 0]])
-    write_file("in", concat([register, signature]))
-    expect run_command(command) == CommandResult { stdout: register }
-    write_file("in", concat([register, signature, register]))
-    expect run_command(command) == refused(1, "in:21: there's more after 9999")
+    write_file("in", concat([small_register, signature]))
+    expect run_command(extract_north) == CommandResult { stdout: small_register }
+    write_file("in", concat([small_register, signature, small_register]))
+    expect run_command(extract_north) == refused(1, "in:21: there's more after 9999")
   })
 }
 
 test "the output can't replace an input" with scenarios {
-  with_tool(() => {
-    expect run_command("{command} -o {each("in", "./in", "layout")} {each("", "--compare")}")
+  with_files(small_layout, small_register, () => {
+    expect run_command("{extract_north} -o {each("in", "./in", "layout")} {each("", "--compare")}")
       == refused(2, "--out names one of the input files")
-    expect read_file("in") == register and read_file("layout") == layout_text
+    expect read_file("in") == small_register and read_file("layout") == small_layout
   })
 }
 
 test "files that can't be used are reported" with scenarios {
-  with_tool(() => {
-    expect run_command("{command} -o nowhere/out")
+  with_files(small_layout, small_register, () => {
+    expect run_command("{extract_north} -o nowhere/out")
       == refused(3, `couldn't write the extract: "nowhere/out": no such file or folder`)
     write_file("layout", "record 0000 has\nrecord 0000 has")
-    expect run_command(command) == refused(2, "layout:2: 0000 is declared twice")
+    expect run_command(extract_north) == refused(2, "layout:2: 0000 is declared twice")
     io.remove("layout")
-    expect run_command(command) == refused(2, `"layout": no such file or folder`)
+    expect run_command(extract_north) == refused(2, `"layout": no such file or folder`)
   })
 }
 
 test "whatever fails, the saved extract or report is whole or absent" with scenarios {
-  with_tool(() => check_all_or_nothing("{command} -o out {each("", "--compare")}"))
+  save = "{extract_north} -o out {each("", "--compare")}"
+  with_files(small_layout, small_register, () => check_all_or_nothing(save))
 }
 
-const example_layout: [u8] = embed "../examples/chain.layout"
-const example_register: [u8] = embed "../examples/december.txt"
-const example_extract: [u8] = embed "../examples/december-001-003.txt"
-
 test "the example in README.md" with scenarios {
-  files = [("layout", example_layout), ("in", example_register)]
-  scenarios.run(main, autostart: false, files: files, () => {
+  with_files(example_layout, example_register, () => {
     expect run_command("in --layout layout --store 001 --store 003")
-      == CommandResult { stdout: example_extract.utf8_lossy() }
+      == CommandResult { stdout: example_extract }
     expect run_command("in --layout layout -s 001 -s 002 -s 003")
-      == CommandResult { stdout: example_register.utf8_lossy() }
+      == CommandResult { stdout: example_register }
   })
 }
 
 test "a status with an accent cancels a receipt in a Latin-1 register" with scenarios {
-  layout = example_layout.replace("is 02 03", "is NÃO")
-  status = concat(["|N", [u8(0xc3)], "O|1002|"])
-  with_tool(() => {
-    write_file("layout", layout)
-    write_file("in", example_register.replace("|02|1002|", status))
+  layout = edited(example_layout, [("is 02 03", "is NÃO")])
+  status = ("|02|1002|", "|NÃO|1002|")
+  with_files(layout, Encoding.latin1.encode(example_with([status])), () => {
     expect run_command("in -l layout -s 001 -s 003 -o out") == CommandResult {}
-    expect read_file_bytes("out") == example_extract.replace("|02|1002|", status)
+    expect read_file_bytes("out") == Encoding.latin1.encode(edited(example_extract, [status]))
   })
 }
 
 test "a layout whose statuses would cancel the wrong receipts is refused" with scenarios {
   statuses = each("'02'", "02;03", "02-05", "not 00", "<> 00")
-  with_tool(() => {
-    write_file("layout", example_layout.replace("is 02 03", "is {statuses}"))
-    write_file("in", example_register)
+  with_files(edited(example_layout, [("is 02 03", "is {statuses}")]), example_register, () => {
     ran = run_command("in -l layout -s 001")
     expect ran.exit_code == 2 and ran.stdout == ""
     expect ran.stderr.starts_with("store-extract: layout:23: ")
@@ -182,9 +144,7 @@ test "a layout whose statuses would cancel the wrong receipts is refused" with s
 }
 
 test "receipts under a padded store name aren't left out in silence" with scenarios {
-  with_tool(() => {
-    write_file("layout", example_layout)
-    write_file("in", example_register.replace("|C010|003|", "|C010|003 |"))
+  with_files(example_layout, example_with([("|C010|003|", "|C010|003 |")]), () => {
     expect run_command("in -l layout -s 003 {each("", "--ignore-counts", "-o out")}") == refused(
       1,
       `in:39: store "003 " wasn't chosen, but differs from "003" only by spaces or tabs at the ends`,
@@ -194,13 +154,10 @@ test "receipts under a padded store name aren't left out in silence" with scenar
 }
 
 test "both spellings of a store may be chosen, and are then two stores" with scenarios {
-  padded =
-    example_register.replace("|C010|003|", "|C010|003 |").replace("|E010|003|", "|E010|003 |")
-  with_tool(() => {
-    write_file("layout", example_layout)
-    write_file("in", padded)
+  padded = example_with([("|C010|003|", "|C010|003 |"), ("|E010|003|", "|E010|003 |")])
+  with_files(example_layout, padded, () => {
     expect run_command("in -l layout -s 001 -s 002 -s 003 -s '003 '")
-      == CommandResult { stdout: padded.utf8_lossy() }
+      == CommandResult { stdout: padded }
   })
 }
 
@@ -209,18 +166,10 @@ fn warning(whose: Str, parent: Str, summary: Str) -> Text {
 }
 
 test "a store whose sales have nowhere to be summarized is warned of" with scenarios {
-  gone = "|E010|003|\n|E110|1|18,00|25,80|4,64|\n"
-  register_counts = [("E990|13", "E990|11"), ("E010|3", "E010|2"), ("E110|6", "E110|5")]
-  extract_counts = [("E990|10", "E990|8"), ("E010|2", "E010|1"), ("E110|4", "E110|3")]
-  var input = example_register.utf8_lossy().replace(gone, "").replace("|9999|82|", "|9999|80|")
-  var extract = example_extract.utf8_lossy().replace(gone, "").replace("|9999|68|", "|9999|66|")
-  for (before, after) in register_counts { input = input.replace("|{before}|", "|{after}|") }
-  for (before, after) in extract_counts { extract = extract.replace("|{before}|", "|{after}|") }
-
+  input = recounted(example_with([(taxes_of_003, "")]))
+  extract = recounted(edited(example_extract, [(taxes_of_003, "")]))
   stderr = warning(`store "003"`, "E010", "E110")
-  with_tool(() => {
-    write_file("layout", example_layout)
-    write_file("in", input)
+  with_files(example_layout, input, () => {
     expect run_command("in -l layout -s 001 -s 003") == CommandResult { stdout: extract, stderr }
     expect run_command("in -l layout -s 001 -s 003 -o out") == CommandResult { stderr }
     expect read_file("out") == extract
@@ -301,9 +250,7 @@ test "each uncanceled record reaches every summary, or there's a warning that it
   chosen = [0, 1, 2].filter(name => name == 1 or chain.stores[name].is_chosen)
   sold = chosen.filter(name => not chain.stores[name].counted_taxes().is_empty())
   tax_of = chain.stores.map(store => store.counted_taxes().sum(tax => Int(tax)))
-  with_tool(() => {
-    write_file("layout", summaries_layout)
-    write_file("in", chain.register())
+  with_files(summaries_layout, chain.register(), () => {
     options = chosen.map(name => "-s {name}").join(" ")
     ran = run_command("in -l layout {options}")
     expect ran.exit_code == 0
@@ -361,10 +308,9 @@ test "each uncanceled record reaches every summary, or there's a warning that it
 }
 
 test "fixed text with an accent is refused, whichever the layout's own encoding" with scenarios {
-  layout = example_layout.utf8_lossy().replace("C100.OPERATION sum", `"Operação" sum`)
-  with_tool(() => {
-    write_file("layout", each(Encoding.all).encode(layout))
-    write_file("in", Encoding.latin1.encode(example_register.utf8_lossy().replace("Pao", "Pão")))
+  layout = edited(example_layout, [("C100.OPERATION sum", `"Operação" sum`)])
+  input = Encoding.latin1.encode(example_with([("Pao", "Pão")]))
+  with_files(each(Encoding.all).encode(layout), input, () => {
     ran = run_command("in -l layout -s 001 -o out")
     expect ran.exit_code == 2 and ran.stderr.starts_with("store-extract: layout:35: ")
     expect read_file_bytes("out") is none
@@ -378,33 +324,7 @@ const no_differences = heading + "|END|0|\n"
 const e200_uncompared = "store-extract: warning: E200 wasn't compared,"
   + " since it covers the whole chain and some stores weren't chosen\n"
 
-// Replaces each text in the example's register, which has to have it.
-fn example_with(edits: [(Str, Str)]) -> Text {
-  var text = example_register.utf8_lossy()
-  for (before, after) in edits {
-    expect text.contains(before)
-    text = text.replace(before, after)
-  }
-
-  text
-}
-
-fn with_example(input: [u8], scene: fn()) {
-  with_tool(() => {
-    write_file("layout", example_layout)
-    write_file("in", input)
-    scene()
-  })
-}
-
-fn without_3001s_item() -> Text {
-  example_with([
-    ("|C170|SABAO|2|25,80|5102|18|4,64|\n", ""),
-    ("|C990|25|", "|C990|24|"),
-    ("|C170|8|", "|C170|7|"),
-    ("|9999|82|", "|9999|81|"),
-  ])
-}
+fn without_3001s_item() -> Text { recounted(example_with([(item_of_003, "")])) }
 
 const lost_from_c190 = """
   |40|003|C190|CFOP=5102 RATE=18,00|AMOUNT|25,80|0,00|-25,80|C100|1||00|3001|05122026|25,80|
@@ -421,7 +341,7 @@ const lost_from_e110 = """
 test "a report is printed or saved, and its differences make the exit code 4" with scenarios {
   compare = "in -l layout -s 003 -s 001 --compare"
   stdout = "{heading}{lost_from_c190}{lost_from_e110}|END|4|\n"
-  with_example(without_3001s_item(), () => {
+  with_files(example_layout, without_3001s_item(), () => {
     expect run_command(compare) == CommandResult { exit_code: 4, stdout, stderr: e200_uncompared }
     expect run_command("{compare} -o out")
       == CommandResult { exit_code: 4, stderr: e200_uncompared }
@@ -452,7 +372,7 @@ test "an extraction warns of differences, and still succeeds" with scenarios {
       .join("")
     + "|9900|9900|15|\n|9900|9990|1|\n|9900|9999|1|\n|9990|18|\n|9999|29|\n"
   stderr = differs(`C190 of store "003"`, "2 sums") + differs(`E110 of store "003"`, "2 sums")
-  with_example(without_3001s_item(), () => {
+  with_files(example_layout, without_3001s_item(), () => {
     expect run_command("in -l layout -s 003") == CommandResult { stdout, stderr }
     expect run_command("in -l layout -s 001 -s 002 -o out") == CommandResult {}
     expect run_command("in -l layout -s 001 -s 002 -s 003 -o out")
@@ -467,7 +387,7 @@ test "with no --store, every store is compared" with scenarios {
 
     """
 
-  with_example(example_register, () => {
+  with_files(example_layout, example_register, () => {
     expect run_command("in -l layout --compare") == CommandResult { stdout: no_differences }
     write_file("in", without_3001s_item())
     expect run_command("in -l layout --compare") == CommandResult {
@@ -481,14 +401,14 @@ test "every store includes each spelling of a name, in its own bytes, or may be 
     with scenarios {
   input =
     without_3001s_item().replace("|C010|003|", "|C010|São |").replace("|0140|002|", "|0140|São|")
-  with_example(Encoding.latin1.encode(input), () => {
+  with_files(example_layout, Encoding.latin1.encode(input), () => {
     expect run_command("in -l layout --compare -o out") == CommandResult { exit_code: 4 }
     saved = read_file_bytes("out") else panic("the report is saved")
     expect Encoding.latin1.decode(saved)
       .starts_with(heading + lost_from_c190.replace("|003|", "|São |"))
 
     write_file("layout", "record 0000 has NAME\nrecord C010 has NOTE")
-    write_file("in", register)
+    write_file("in", small_register)
     expect run_command("in -l layout --compare") == CommandResult { stdout: no_differences }
   })
 }
@@ -501,12 +421,9 @@ test "rows that agree by value don't differ, and other stores' amounts aren't re
     ),
     ("|C010|002|", "|C190|5102|7,00|0,00||\n|C010|002|"),
     ("|LEITE|1|6,00|", "|LEITE|1|six|"),
-    ("|C990|25|", "|C990|27|"),
-    ("|C190|6|", "|C190|8|"),
-    ("|9999|82|", "|9999|84|"),
   ])
 
-  with_example(input, () => {
+  with_files(example_layout, recounted(input), () => {
     expect run_command("in -l layout -s 001 --compare")
       == CommandResult { stdout: no_differences, stderr: e200_uncompared }
   })
@@ -521,11 +438,6 @@ test "a report has each kind of difference, with the register's line endings" wi
     ),
     ("|C010|002|", "|C190|5102|7,00|18,50|1,30|\n|C010|002|"),
     ("|E200|0|", "|E110|1|18,00|25,80|4,64|\n|E200|0|"),
-    ("|C990|25|", "|C990|26|"),
-    ("|E990|13|", "|E990|14|"),
-    ("|C190|6|", "|C190|7|"),
-    ("|E110|6|", "|E110|7|"),
-    ("|9999|82|", "|9999|84|"),
   ])
 
   expected = heading + """
@@ -543,7 +455,7 @@ test "a report has each kind of difference, with the register's line endings" wi
 
     """
 
-  with_example(input.replace("\n", "\r\n"), () => {
+  with_files(example_layout, recounted(input).replace("\n", "\r\n"), () => {
     expect run_command("in -l layout -s 001 -s 002 -s 003 --compare")
       == CommandResult { exit_code: 4, stdout: expected.replace("\n", "\r\n") }
   })
@@ -580,9 +492,7 @@ test "fixed text, plain totals and a summary of no store's records are compared"
 
     """
 
-  with_tool(() => {
-    write_file("layout", layout)
-    write_file("in", recounted(input))
+  with_files(layout, recounted(input), () => {
     expect run_command("in -l layout -s 001 -s 003 --compare")
       == CommandResult { exit_code: 4, stdout }
   })
@@ -598,7 +508,7 @@ test "whatever refuses the extract refuses the report" with scenarios {
     ("|C990|25|", "|C990|24|"),
   )
 
-  with_example(example_with([damage]), () => {
+  with_files(example_layout, example_with([damage]), () => {
     refusal = run_command("in -l layout -s 003")
     expect refusal.exit_code == 1 and refusal.stdout == ""
     expect run_command("in -l layout -s 003 --compare") == refusal
@@ -606,52 +516,10 @@ test "whatever refuses the extract refuses the report" with scenarios {
 }
 
 test "a report still warns of a missing parent, which isn't a difference" with scenarios {
-  with_example(recounted(example_with([("|E010|003|\n|E110|1|18,00|25,80|4,64|\n", "")])), () => {
+  with_files(example_layout, recounted(example_with([(taxes_of_003, "")])), () => {
     stderr = warning(`store "003"`, "E010", "E110") + e200_uncompared
     expect run_command("in -l layout -s 003 --compare")
       == CommandResult { stdout: no_differences, stderr }
-  })
-}
-
-const head_office_layout = """
-  record 0000 has COMPANY
-  record 0100 has ACCOUNTANT
-  record 0200 has CODE DESCRIPTION
-    defines CODE
-  record C010 has STORE
-    store STORE
-  record C100 under C010 has NUMBER
-  record C170 under C100 has PRODUCT AMOUNT
-    refers PRODUCT to 0200
-  record C190 under C100 has AMOUNT
-    summarizes C170 as sum(AMOUNT)
-  record E100 has MONTH
-  record E200 under E100 has AMOUNT
-    summarizes C170 as sum(AMOUNT)
-  record E500 has TURNOVER
-  record H005 has DAY TOTAL
-  record H010 under H005 has WAREHOUSE VALUE
-  record H500 has REMARK
-  """
-
-const head_office_register = unpacked("""
-  0000|Bom_Dia
-  0001|0 0100|Contabil_Sul 0200|ARROZ|Arroz_branco 0200|LEITE|Leite_integral 0990|6
-  C001|0 C010|001 C100|1001 C170|ARROZ|14,00 C190|14,00 C010|002 C100|2001 C170|LEITE|6,00 C190|6,00
-  C990|10
-  E001|0 E100|122026 E200|20,00 E500|987654,32 E990|5
-  H001|0 H005|31122026|800,00 H010|Norte|300,00 H010|Sul|500,00 H990|5
-  9001|0 9900|0000|1 9900|0001|1 9900|0100|1 9900|0200|2 9900|0990|1 9900|C001|1 9900|C010|2
-  9900|C100|2 9900|C170|2 9900|C190|2 9900|C990|1 9900|E001|1 9900|E100|1 9900|E200|1 9900|E500|1
-  9900|E990|1 9900|H001|1 9900|H005|1 9900|H010|2 9900|H990|1 9900|9001|1 9900|9900|24 9900|9990|1
-  9900|9999|1 9990|27 9999|53
-  """)
-
-fn with_head_office(input: Str, scene: fn()) {
-  with_tool(() => {
-    write_file("layout", head_office_layout)
-    write_file("in", input)
-    scene()
   })
 }
 
@@ -669,7 +537,7 @@ test "omitted records are left out, and the closers and the census count what's 
     9999|44
     """)
 
-  with_head_office(head_office_register, () => {
+  with_files(head_office_layout, head_office_register, () => {
     expect run_command("in -l layout -s 001 --omit 0100 --omit E500 --omit 0100")
       == CommandResult { stdout, stderr: of_no_store("E100 H005 H010") }
   })
@@ -688,7 +556,7 @@ test "a block that's left with no records stays, and its opener says 1" with sce
     9999|43
     """)
 
-  with_head_office(head_office_register, () => {
+  with_files(head_office_layout, head_office_register, () => {
     expect run_command("in -l layout -s 002 --omit H005")
       == CommandResult { stdout, stderr: of_no_store("0100 E100 E500") }
   })
@@ -709,7 +577,7 @@ test "a record can be omitted without its parent, as can a summary or an unused 
     9999|48
     """)
 
-  with_head_office(head_office_register, () => {
+  with_files(head_office_layout, head_office_register, () => {
     expect run_command("in -l layout -s 001 -s 002 --omit H010 --omit H500 --omit E200")
       == CommandResult { stdout }
   })
@@ -720,7 +588,7 @@ test "an omitted summary isn't reported or warned of, and LINE is still the regi
   input = head_office_register.replace("|C190|6,00|", "|C190|6,50|").replace("|20,00|", "|20,50|")
   stdout = "{heading}|13|002|C190||AMOUNT|6,50|6,00|-0,50|C100|2001|\n|END|1|\n"
   omit = each("--omit 0100 --omit E100", "--omit E200")
-  with_head_office(input, () => {
+  with_files(head_office_layout, input, () => {
     expect run_command("in -l layout --compare {omit}") == CommandResult { exit_code: 4, stdout }
     expect run_command("in -l layout --compare -s 001 {omit}")
       == CommandResult { stdout: no_differences }
@@ -731,7 +599,7 @@ test "an omitted summary isn't reported or warned of, and LINE is still the regi
 
 test "an omitted summary isn't warned of for lacking a parent" with scenarios {
   input = recounted(head_office_register.replace("|E100|122026|\n|E200|20,00|\n", ""))
-  with_head_office(input, () => {
+  with_files(head_office_layout, input, () => {
     extract = "in -l layout -s 001 -o out"
     stderr = of_no_store("0100 E500 H005 H010")
     expect run_command(extract)
@@ -749,7 +617,7 @@ test "a code that can't be omitted is named, and nothing is written" with scenar
     ("0200", `the C170 on line 10 needs the 0200 "ARROZ"`),
   )
 
-  with_head_office(head_office_register, () => {
+  with_files(head_office_layout, head_office_register, () => {
     expect run_command("in -l layout -s 001 --omit {code} {each("", "--compare", "-o out")}")
       == refused(2, "can't omit \"{code}\": {reason}")
     expect read_file("out") is none
@@ -762,7 +630,8 @@ test "omitted lines are still checked, and counted in the register's own totals"
     ("", "in:25: H990 counts 5 lines, but there are 4"),
   )
 
-  with_head_office(head_office_register.replace("|H010|Norte|300,00|\n", damaged), () => {
+  input = head_office_register.replace("|H010|Norte|300,00|\n", damaged)
+  with_files(head_office_layout, input, () => {
     expect run_command("in -l layout -s 001 --omit H005") == refused(1, message)
   })
 }
@@ -776,8 +645,8 @@ fn of_no_store(codes: Str) -> Text {
 test "a record that the layout forgot to put under its store is copied, with a warning"
     with scenarios {
   till = "|C400|Caixa da Praia|6,00|\n"
-  with_example(recounted(example_with([("|C010|003|", "{till}|C010|003|")])), () => {
-    write_file("layout", "{example_layout.utf8_lossy()}record C400 has NAME TOTAL")
+  input = recounted(example_with([("|C010|003|", "{till}|C010|003|")]))
+  with_files("{example_layout}record C400 has NAME TOTAL", input, () => {
     ran = run_command("in -l layout -s 001")
     expect ran.exit_code == 0 and ran.stdout.contains("{till}|C990|15|\n")
     expect ran.stderr == of_no_store("C400")
@@ -790,8 +659,7 @@ test "a record that the layout forgot to put under its store is copied, with a w
 }
 
 test "a total that the layout doesn't call a summary is copied, with one warning" with scenarios {
-  with_example(example_register, () => {
-    write_file("layout", example_layout.utf8_lossy().trim_end().cut_last('\n').0)
+  with_files(layout_without_e200s_rule(), example_register, () => {
     ran = run_command("in -l layout -s 001")
     expect ran.exit_code == 0
       and ran.stdout.contains("|E200|0|290,00|24,80|\n|E200|1|66,70|9,22|\n")
@@ -812,13 +680,11 @@ test "on any layout, an extract of some stores warns of just the codes that no r
 ) with scenarios {
   rules = accepted_rules(proposed)
   options = "-l layout -s 1 {if omit is some(sample) { "--omit {sample.code}" } else { "" }}"
-  with_tool(() => {
-    write_file("layout", "record 0000 has\n{layout_with(rules)}")
 
-    // The warnings follow the layout, so block E comes before block C here.
-    blocks = sample_records.lines()
-    records = "{blocks[0]} {blocks[2]} {blocks[1]}"
-    write_file("in", recounted(register_of(records).join("\n")))
+  // The warnings follow the layout, so block E comes before block C here.
+  blocks = sample_records.lines()
+  input = recounted(register_of("{blocks[0]} {blocks[2]} {blocks[1]}").join("\n"))
+  with_files("record 0000 has\n{layout_with(rules)}", input, () => {
     ran = run_command("in {options}")
     unaccounted = Sample.all.filter(sample => {
       ran.stdout.contains("\n|{sample.code}|") and not is_accounted_for(sample, rules)
@@ -833,10 +699,10 @@ test "on any layout, an extract of some stores warns of just the codes that no r
 }
 
 test "a receipt is canceled however its status is padded, and keeps its bytes" with scenarios {
-  status = "|{each("2", "02 ", "002")}|1002|"
-  with_example(example_with([("|02|1002|", status)]), () => {
+  status = ("|02|1002|", "|{each("2", "02 ", "002")}|1002|"[..])
+  with_files(example_layout, example_with([status]), () => {
     expect run_command("in -l layout -s 001 -s 003")
-      == CommandResult { stdout: example_extract.utf8_lossy().replace("|02|1002|", status) }
+      == CommandResult { stdout: edited(example_extract, [status]) }
     expect run_command("in -l layout --compare") == CommandResult { stdout: no_differences }
   })
 }
@@ -854,7 +720,7 @@ test "statuses match by value however long they are, but 20 and an empty one don
   summarized = added
     .replace("|10|8,00|\n", "|10|8,00|\n|C190|5102|10,00|80,00|8,00|\n")
     .replace("|10|16,00|\n", "|10|16,00|\n|C190|5102|10,00|160,00|16,00|\n")
-  with_example(recounted(example_with([("|C990|25|", "{added}|C990|25|")])), () => {
+  with_files(example_layout, recounted(example_with([("|C990|25|", "{added}|C990|25|")])), () => {
     ran = run_command("in -l layout -s 003")
     expect ran.exit_code == 0 and ran.stdout.contains("{summarized}|C990|20|\n")
     expect ran.stdout.contains("|E110|1|10,00|240,00|24,00|\n|E200|1|265,80|28,64|\n")
@@ -873,12 +739,12 @@ test "each wrong count that's ignored is warned of, before any other warning" wi
     "81: the census counts 3 of C010, but the register has 2",
   ])
 
-  with_example(example_with([("|C010|002|\n", "")]), () => {
+  with_files(example_layout, example_with([("|C010|002|\n", "")]), () => {
     ran = run_command("in -l layout -s 001 --ignore-counts")
     expect ran.exit_code == 0 and ran.stdout.contains("|77|") and ran.stdout.contains("|2001|")
     expect ran.stderr == faults + differs(`E110 of store "001"`, "4 sums")
 
-    write_file("layout", example_layout.utf8_lossy().trim_end().cut_last('\n').0)
+    write_file("layout", layout_without_e200s_rule())
     expect run_command("in -l layout -s 001 --ignore-counts").stderr
       == faults + of_no_store("E200") + differs(`E110 of store "001"`, "4 sums")
   })
@@ -892,7 +758,7 @@ test "a report warns of ignored counts too, but a run that fails doesn't" with s
   ])
 
   compare = "in -l layout -s 003 --compare --ignore-counts"
-  with_example(example_with([("|C170|SABAO|2|25,80|5102|18|4,64|\n", "")]), () => {
+  with_files(example_layout, example_with([(item_of_003, "")]), () => {
     expect run_command(compare) == CommandResult {
       exit_code: 4,
       stdout: "{heading}{lost_from_c190}{lost_from_e110}|END|4|\n",
@@ -910,7 +776,7 @@ type LineIndex = Int where 0 <= it <= 18
 
 // Makes each slip in that line of the small register, if it's a line that can have it.
 fn with_slips(slips: [(LineIndex, Slip)]) -> List<Text> {
-  var rows = register.lines().map(line => line.split('|').map(field => Text(field)))
+  var rows = small_register.lines().map(line => line.split('|').map(field => Text(field)))
   for (index, slip) in slips {
     at = index % rows.size
     is_listing = rows[at][1] == "9900"
@@ -979,8 +845,8 @@ test "every fault in the counts is warned of, and without --ignore-counts the fi
 ) with scenarios {
   input = with_slips(slips)
   faults = count_faults(input)
-  run = if compares { "{command} --compare" } else { Text(command) }
-  with_tool(() => {
+  run = if compares { "{extract_north} --compare" } else { Text(extract_north) }
+  with_files(small_layout, small_register, () => {
     sound = run_command(run)
     write_file("in", input.join("\n"))
     expect run_command("{run} --ignore-counts")
@@ -993,7 +859,8 @@ test "every fault in the counts is warned of, and without --ignore-counts the fi
 test "a blank store is refused as an empty one is, whichever stores are chosen" with scenarios {
   (store, line) = each(("003", 39), ("002", 32))
   options = each("-s 003", "-s 001 --ignore-counts", "-s 001 -s ' '", "--compare")
-  with_example(example_with([("|C010|{store}|", "|C010|{each("", " ", "\t ")}|")]), () => {
+  input = example_with([("|C010|{store}|", "|C010|{each("", " ", "\t ")}|")])
+  with_files(example_layout, input, () => {
     expect run_command("in -l layout {options}")
       == refused(1, "in:{line}: C010 has no store in STORE")
   })

@@ -4,16 +4,14 @@ import server/scenarios { run_command, write_file }
 import ./command/inputs { edited, example_extract, example_layout, example_register, example_with }
 import ./command/inputs { extract_north, head_office_layout, head_office_register, item_of_003 }
 import ./command/inputs { layout_without_e200s_rule, small_layout, small_register, taxes_of_003 }
+import ./command/messages { differs, e200_uncompared, heading, miscounted, missing_parent }
+import ./command/messages { no_differences, of_no_store, refused }
 import ./helpers { Encoding, recounted, register_of, unpacked }
 import ./samples { Rule, Sample, accepted_rules, layout_with, sample_records }
 
 // The layout is in the file `layout`, and the register in `in`.
 pub fn with_files(layout: [u8], register: [u8], scene: fn()) {
   scenarios.run(main, autostart: false, files: [("layout", layout), ("in", register)], scene)
-}
-
-fn refused(exit_code: Int, message: Str) -> CommandResult {
-  CommandResult { exit_code, stderr: "store-extract: {message}\n" }
 }
 
 test "the extract is printed or saved" with scenarios {
@@ -161,23 +159,15 @@ test "both spellings of a store may be chosen, and are then two stores" with sce
   })
 }
 
-fn warning(whose: Str, parent: Str, summary: Str) -> Text {
-  "store-extract: warning: {whose} has no {parent}, so {summary} leaves out its C170 records\n"
-}
-
 test "a store whose sales have nowhere to be summarized is warned of" with scenarios {
   input = recounted(example_with([(taxes_of_003, "")]))
   extract = recounted(edited(example_extract, [(taxes_of_003, "")]))
-  stderr = warning(`store "003"`, "E010", "E110")
+  stderr = missing_parent(`store "003"`, "E010", "E110")
   with_files(example_layout, input, () => {
     expect run_command("in -l layout -s 001 -s 003") == CommandResult { stdout: extract, stderr }
     expect run_command("in -l layout -s 001 -s 003 -o out") == CommandResult { stderr }
     expect read_file("out") == extract
   })
-}
-
-fn differs(what: Str, sums: Str) -> Text {
-  "store-extract: warning: {what} differs from what was filed in {sums} (see --compare)\n"
 }
 
 // There's a summary in its source's block. In another, the stores and the chain each have one at
@@ -284,7 +274,7 @@ test "each uncanceled record reaches every summary, or there's a warning that it
             differing.add(differs("{summary} of store \"{name}\"", "1 sum"))
           }
         } else {
-          warnings.add(warning("store \"{name}\"", parent, summary))
+          warnings.add(missing_parent("store \"{name}\"", parent, summary))
         }
       }
 
@@ -295,7 +285,7 @@ test "each uncanceled record reaches every summary, or there's a warning that it
       has_parent = chain.has_block_e and (summary == "E200" or chain.has_e300)
       expect total_in(ran.stdout, summary) == if has_parent { all_tax } else { 0 }
       if not has_parent and not sold.is_empty() {
-        warnings.add(warning("the extract", parent, summary))
+        warnings.add(missing_parent("the extract", parent, summary))
       }
 
       if has_parent and chosen.size == 3 and all_tax > 0 {
@@ -316,13 +306,6 @@ test "fixed text with an accent is refused, whichever the layout's own encoding"
     expect read_file_bytes("out") is none
   })
 }
-
-const heading = "|LINE|STORE|CODE|GROUP|FIELD|FILED|REBUILT|DIFFERENCE|PARENT|\n"
-
-const no_differences = heading + "|END|0|\n"
-
-const e200_uncompared = "store-extract: warning: E200 wasn't compared,"
-  + " since it covers the whole chain and some stores weren't chosen\n"
 
 fn without_3001s_item() -> Text { recounted(example_with([(item_of_003, "")])) }
 
@@ -517,7 +500,7 @@ test "whatever refuses the extract refuses the report" with scenarios {
 
 test "a report still warns of a missing parent, which isn't a difference" with scenarios {
   with_files(example_layout, recounted(example_with([(taxes_of_003, "")])), () => {
-    stderr = warning(`store "003"`, "E010", "E110") + e200_uncompared
+    stderr = missing_parent(`store "003"`, "E010", "E110") + e200_uncompared
     expect run_command("in -l layout -s 003 --compare")
       == CommandResult { stdout: no_differences, stderr }
   })
@@ -603,7 +586,7 @@ test "an omitted summary isn't warned of for lacking a parent" with scenarios {
     extract = "in -l layout -s 001 -o out"
     stderr = of_no_store("0100 E500 H005 H010")
     expect run_command(extract)
-      == CommandResult { stderr: stderr + warning("the extract", "E100", "E200") }
+      == CommandResult { stderr: stderr + missing_parent("the extract", "E100", "E200") }
     expect run_command("{extract} --omit {each("E100", "E200")}") == CommandResult { stderr }
   })
 }
@@ -634,12 +617,6 @@ test "omitted lines are still checked, and counted in the register's own totals"
   with_files(head_office_layout, input, () => {
     expect run_command("in -l layout -s 001 --omit H005") == refused(1, message)
   })
-}
-
-// Returns the warning for each of these codes.
-fn of_no_store(codes: Str) -> Text {
-  why = "belongs to no store, so it's copied as it is and may show other stores' figures"
-  codes.words().map(code => "store-extract: warning: {code} {why}\n").join("")
 }
 
 test "a record that the layout forgot to put under its store is copied, with a warning"
@@ -725,11 +702,6 @@ test "statuses match by value however long they are, but 20 and an empty one don
     expect ran.exit_code == 0 and ran.stdout.contains("{summarized}|C990|20|\n")
     expect ran.stdout.contains("|E110|1|10,00|240,00|24,00|\n|E200|1|265,80|28,64|\n")
   })
-}
-
-// Returns the warning for each fault, which is given with its line number.
-fn miscounted(faults: [Str]) -> Text {
-  faults.map(fault => "store-extract: warning: in:{fault}\n").join("")
 }
 
 test "each wrong count that's ignored is warned of, before any other warning" with scenarios {

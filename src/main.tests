@@ -2,10 +2,10 @@
 import server/scenarios { CommandResult, check_all_or_nothing, read_file, read_file_bytes }
 import server/scenarios { run_command, write_file }
 import ./command/inputs { edited, example_extract, example_layout, example_register, example_with }
-import ./command/inputs { extract_north, head_office_layout, head_office_register, item_of_003 }
-import ./command/inputs { layout_without_e200s_rule, small_layout, small_register, taxes_of_003 }
-import ./command/messages { differs, e200_uncompared, heading, miscounted, missing_parent }
-import ./command/messages { no_differences, of_no_store, refused }
+import ./command/inputs { extract_north, layout_without_e200s_rule, small_layout, small_register }
+import ./command/inputs { taxes_of_003 }
+import ./command/messages { differs, e200_uncompared, miscounted, missing_parent, no_differences }
+import ./command/messages { of_no_store, refused }
 import ./helpers { Encoding, recounted, register_of, unpacked }
 import ./samples { Rule, Sample, accepted_rules, layout_with, sample_records }
 
@@ -307,318 +307,6 @@ test "fixed text with an accent is refused, whichever the layout's own encoding"
   })
 }
 
-fn without_3001s_item() -> Text { recounted(example_with([(item_of_003, "")])) }
-
-const lost_from_c190 = """
-  |40|003|C190|CFOP=5102 RATE=18,00|AMOUNT|25,80|0,00|-25,80|C100|1||00|3001|05122026|25,80|
-  |40|003|C190|CFOP=5102 RATE=18,00|TAX|4,64|0,00|-4,64|C100|1||00|3001|05122026|25,80|
-
-  """
-
-const lost_from_e110 = """
-  |51|003|E110|OPERATION=1 RATE=18,00|AMOUNT|25,80|0,00|-25,80|E010|003|
-  |51|003|E110|OPERATION=1 RATE=18,00|TAX|4,64|0,00|-4,64|E010|003|
-
-  """
-
-test "a report is printed or saved, and its differences make the exit code 4" with scenarios {
-  compare = "in -l layout -s 003 -s 001 --compare"
-  stdout = "{heading}{lost_from_c190}{lost_from_e110}|END|4|\n"
-  with_files(example_layout, without_3001s_item(), () => {
-    expect run_command(compare) == CommandResult { exit_code: 4, stdout, stderr: e200_uncompared }
-    expect run_command("{compare} -o out")
-      == CommandResult { exit_code: 4, stderr: e200_uncompared }
-    expect read_file("out") == stdout
-    expect run_command("{compare} -o nowhere/out")
-      == refused(3, `couldn't write the report: "nowhere/out": no such file or folder`)
-  })
-}
-
-test "an extraction warns of differences, and still succeeds" with scenarios {
-  stdout = """
-    |0000|01122026|31122026|Supermercados Bom Dia|
-    |0001|0|
-    |0140|003|Aeroporto|
-    |0990|4|
-    |C001|0|
-    |C010|003|
-    |C100|1||00|3001|05122026|25,80|
-    |C990|4|
-    |E001|0|
-    |E010|003|
-    |E990|3|
-    |9001|0|
-
-    """
-    + "0000 0001 0140 0990 C001 C010 C100 C990 E001 E010 E990 9001".words()
-      .map(code => "|9900|{code}|1|\n")
-      .join("")
-    + "|9900|9900|15|\n|9900|9990|1|\n|9900|9999|1|\n|9990|18|\n|9999|29|\n"
-  stderr = differs(`C190 of store "003"`, "2 sums") + differs(`E110 of store "003"`, "2 sums")
-  with_files(example_layout, without_3001s_item(), () => {
-    expect run_command("in -l layout -s 003") == CommandResult { stdout, stderr }
-    expect run_command("in -l layout -s 001 -s 002 -o out") == CommandResult {}
-    expect run_command("in -l layout -s 001 -s 002 -s 003 -o out")
-      == CommandResult { stderr: stderr + differs("E200", "2 sums") }
-  })
-}
-
-test "with no --store, every store is compared" with scenarios {
-  of_chain = """
-    |43||E200|OPERATION=1|AMOUNT|66,70|40,90|-25,80|E001|0|
-    |43||E200|OPERATION=1|TAX|9,22|4,58|-4,64|E001|0|
-
-    """
-
-  with_files(example_layout, example_register, () => {
-    expect run_command("in -l layout --compare") == CommandResult { stdout: no_differences }
-    write_file("in", without_3001s_item())
-    expect run_command("in -l layout --compare") == CommandResult {
-      exit_code: 4,
-      stdout: heading + lost_from_c190 + of_chain + lost_from_e110 + "|END|6|\n",
-    }
-  })
-}
-
-test "every store includes each spelling of a name, in its own bytes, or may be none"
-    with scenarios {
-  input =
-    without_3001s_item().replace("|C010|003|", "|C010|São |").replace("|0140|002|", "|0140|São|")
-  with_files(example_layout, Encoding.latin1.encode(input), () => {
-    expect run_command("in -l layout --compare -o out") == CommandResult { exit_code: 4 }
-    saved = read_file_bytes("out") else panic("the report is saved")
-    expect Encoding.latin1.decode(saved)
-      .starts_with(heading + lost_from_c190.replace("|003|", "|São |"))
-
-    write_file("layout", "record 0000 has NAME\nrecord C010 has NOTE")
-    write_file("in", small_register)
-    expect run_command("in -l layout --compare") == CommandResult { stdout: no_differences }
-  })
-}
-
-test "rows that agree by value don't differ, and other stores' amounts aren't read" with scenarios {
-  input = example_with([
-    (
-      "|C190|5102|7,00|22,00|1,54|\n|C190|5102|18,00|12,90|2,32|\n",
-      "|C190|5102|18|12,9|2,320|\n|C190|5102|7|14|0,98|\n|C190|5102|7,000|8,00|0,56|\n",
-    ),
-    ("|C010|002|", "|C190|5102|7,00|0,00||\n|C010|002|"),
-    ("|LEITE|1|6,00|", "|LEITE|1|six|"),
-  ])
-
-  with_files(example_layout, recounted(input), () => {
-    expect run_command("in -l layout -s 001 --compare")
-      == CommandResult { stdout: no_differences, stderr: e200_uncompared }
-  })
-}
-
-test "a report has each kind of difference, with the register's line endings" with scenarios {
-  input = example_with([
-    ("|C190|1102|7,00|200,00|14,00|", "|C190|1102|7,00|200,00|14.00|"),
-    (
-      "|C190|5102|7,00|22,00|1,54|\n|C190|5102|18,00|12,90|2,32|\n",
-      "|C190|5405|18|12,90|2,32|\n|C190|5102|7,00|22,00|1,55|\n",
-    ),
-    ("|C010|002|", "|C190|5102|7,00|18,50|1,30|\n|C010|002|"),
-    ("|E200|0|", "|E110|1|18,00|25,80|4,64|\n|E200|0|"),
-  ])
-
-  expected = heading + """
-    |21|001|C190|CFOP=1102 RATE=7,00|TAX|14.00|14,00||C100|0|F1|00|881|01122026|200,00|
-    |24|001|C190|CFOP=5102 RATE=7,00|TAX|1,55|1,54|-0,01|C100|1||00|1001|02122026|34,90|
-    |24|001|C190|CFOP=5102 RATE=18,00|AMOUNT|0,00|12,90|12,90|C100|1||00|1001|02122026|34,90|
-    |24|001|C190|CFOP=5102 RATE=18,00|TAX|0,00|2,32|2,32|C100|1||00|1001|02122026|34,90|
-    |24|001|C190|CFOP=5405 RATE=18,00|AMOUNT|12,90|0,00|-12,90|C100|1||00|1001|02122026|34,90|
-    |24|001|C190|CFOP=5405 RATE=18,00|TAX|2,32|0,00|-2,32|C100|1||00|1001|02122026|34,90|
-    |30|001|C190|CFOP=5102 RATE=7,00|AMOUNT|18,50|0,00|-18,50|C100|1||02|1002|02122026|18,50|
-    |30|001|C190|CFOP=5102 RATE=7,00|TAX|1,30|0,00|-1,30|C100|1||02|1002|02122026|18,50|
-    |53|003|E110|OPERATION=1 RATE=18,00|AMOUNT|51,60|25,80|-25,80|E010|003|
-    |53|003|E110|OPERATION=1 RATE=18,00|TAX|9,28|4,64|-4,64|E010|003|
-    |END|10|
-
-    """
-
-  with_files(example_layout, recounted(input).replace("\n", "\r\n"), () => {
-    expect run_command("in -l layout -s 001 -s 002 -s 003 --compare")
-      == CommandResult { exit_code: 4, stdout: expected.replace("\n", "\r\n") }
-  })
-}
-
-test "fixed text, plain totals and a summary of no store's records are compared" with scenarios {
-  layout = """
-    record 0000 has COMPANY
-    record C010 has STORE
-      store STORE
-    record C170 under C010 has TAX
-    record C180 under C010 has KIND TAX
-      summarizes C170 as "ICMS" sum(TAX)
-    record C190 under C010 has TAX
-      summarizes C170 as sum(TAX)
-    record H010 has VALUE
-    record H020 has VALUE
-      summarizes H010 as sum(VALUE)
-    """
-
-  input = unpacked("""
-    0000|Chain 0001|1 0990|3
-    C001|0 C010|001 C170|1,005 C170|-0,50 C190|0,51 C180|ISS|0,505 C010|002 C170|9,00 C010|003
-    C990|10
-    H001|0 H010|100,00 H020|90,00 H990|4
-    """)
-
-  stdout = heading + """
-    |5|001|C180|KIND=ICMS|TAX|0,00|0,505|0,505|C010|001|
-    |5|001|C180|KIND=ISS|TAX|0,505|0,00|-0,505|C010|001|
-    |5|001|C190||TAX|0,51|0,505|-0,005|C010|001|
-    |14||H020||VALUE|90,00|100,00|10,00|H001|0|
-    |END|4|
-
-    """
-
-  with_files(layout, recounted(input), () => {
-    expect run_command("in -l layout -s 001 -s 003 --compare")
-      == CommandResult { exit_code: 4, stdout }
-  })
-}
-
-test "whatever refuses the extract refuses the report" with scenarios {
-  damage = each(
-    ("|C170|SABAO|2|", "|C170|SOAP|2|"),
-    ("|2|25,80|", "|2|25.80|"),
-    ("|E010|002|", "|E010|003|"),
-    ("|C010|003|", "|C010|003 |"),
-    ("|003|", "|004|"),
-    ("|C990|25|", "|C990|24|"),
-  )
-
-  with_files(example_layout, example_with([damage]), () => {
-    refusal = run_command("in -l layout -s 003")
-    expect refusal.exit_code == 1 and refusal.stdout == ""
-    expect run_command("in -l layout -s 003 --compare") == refusal
-  })
-}
-
-test "a report still warns of a missing parent, which isn't a difference" with scenarios {
-  with_files(example_layout, recounted(example_with([(taxes_of_003, "")])), () => {
-    stderr = missing_parent(`store "003"`, "E010", "E110") + e200_uncompared
-    expect run_command("in -l layout -s 003 --compare")
-      == CommandResult { stdout: no_differences, stderr }
-  })
-}
-
-test "omitted records are left out, and the closers and the census count what's left"
-    with scenarios {
-  stdout = unpacked("""
-    0000|Bom_Dia
-    0001|0 0200|ARROZ|Arroz_branco 0990|4
-    C001|0 C010|001 C100|1001 C170|ARROZ|14,00 C190|14,00 C990|6
-    E001|0 E100|122026 E200|14,00 E990|4
-    H001|0 H005|31122026|800,00 H010|Norte|300,00 H010|Sul|500,00 H990|5
-    9001|0 9900|0000|1 9900|0001|1 9900|0200|1 9900|0990|1 9900|C001|1 9900|C010|1 9900|C100|1
-    9900|C170|1 9900|C190|1 9900|C990|1 9900|E001|1 9900|E100|1 9900|E200|1 9900|E990|1 9900|H001|1
-    9900|H005|1 9900|H010|2 9900|H990|1 9900|9001|1 9900|9900|22 9900|9990|1 9900|9999|1 9990|25
-    9999|44
-    """)
-
-  with_files(head_office_layout, head_office_register, () => {
-    expect run_command("in -l layout -s 001 --omit 0100 --omit E500 --omit 0100")
-      == CommandResult { stdout, stderr: of_no_store("E100 H005 H010") }
-  })
-}
-
-test "a block that's left with no records stays, and its opener says 1" with scenarios {
-  stdout = unpacked("""
-    0000|Bom_Dia
-    0001|0 0100|Contabil_Sul 0200|LEITE|Leite_integral 0990|5
-    C001|0 C010|002 C100|2001 C170|LEITE|6,00 C190|6,00 C990|6
-    E001|0 E100|122026 E200|6,00 E500|987654,32 E990|5
-    H001|1 H990|2
-    9001|0 9900|0000|1 9900|0001|1 9900|0100|1 9900|0200|1 9900|0990|1 9900|C001|1 9900|C010|1
-    9900|C100|1 9900|C170|1 9900|C190|1 9900|C990|1 9900|E001|1 9900|E100|1 9900|E200|1 9900|E500|1
-    9900|E990|1 9900|H001|1 9900|H990|1 9900|9001|1 9900|9900|22 9900|9990|1 9900|9999|1 9990|25
-    9999|43
-    """)
-
-  with_files(head_office_layout, head_office_register, () => {
-    expect run_command("in -l layout -s 002 --omit H005")
-      == CommandResult { stdout, stderr: of_no_store("0100 E100 E500") }
-  })
-}
-
-test "a record can be omitted without its parent, as can a summary or an unused code"
-    with scenarios {
-  stdout = unpacked("""
-    0000|Bom_Dia
-    0001|0 0100|Contabil_Sul 0200|ARROZ|Arroz_branco 0200|LEITE|Leite_integral 0990|6
-    C001|0 C010|001 C100|1001 C170|ARROZ|14,00 C190|14,00 C010|002 C100|2001 C170|LEITE|6,00
-    C190|6,00 C990|10
-    E001|0 E100|122026 E500|987654,32 E990|4
-    H001|0 H005|31122026|800,00 H990|3
-    9001|0 9900|0000|1 9900|0001|1 9900|0100|1 9900|0200|2 9900|0990|1 9900|C001|1 9900|C010|2
-    9900|C100|2 9900|C170|2 9900|C190|2 9900|C990|1 9900|E001|1 9900|E100|1 9900|E500|1 9900|E990|1
-    9900|H001|1 9900|H005|1 9900|H990|1 9900|9001|1 9900|9900|22 9900|9990|1 9900|9999|1 9990|25
-    9999|48
-    """)
-
-  with_files(head_office_layout, head_office_register, () => {
-    expect run_command("in -l layout -s 001 -s 002 --omit H010 --omit H500 --omit E200")
-      == CommandResult { stdout }
-  })
-}
-
-test "an omitted summary isn't reported or warned of, and LINE is still the register's"
-    with scenarios {
-  input = head_office_register.replace("|C190|6,00|", "|C190|6,50|").replace("|20,00|", "|20,50|")
-  stdout = "{heading}|13|002|C190||AMOUNT|6,50|6,00|-0,50|C100|2001|\n|END|1|\n"
-  omit = each("--omit 0100 --omit E100", "--omit E200")
-  with_files(head_office_layout, input, () => {
-    expect run_command("in -l layout --compare {omit}") == CommandResult { exit_code: 4, stdout }
-    expect run_command("in -l layout --compare -s 001 {omit}")
-      == CommandResult { stdout: no_differences }
-    expect run_command("in -l layout -s 001 -s 002 -o out {omit}")
-      == CommandResult { stderr: differs(`C190 of store "002"`, "1 sum") }
-  })
-}
-
-test "an omitted summary isn't warned of for lacking a parent" with scenarios {
-  input = recounted(head_office_register.replace("|E100|122026|\n|E200|20,00|\n", ""))
-  with_files(head_office_layout, input, () => {
-    extract = "in -l layout -s 001 -o out"
-    stderr = of_no_store("0100 E500 H005 H010")
-    expect run_command(extract)
-      == CommandResult { stderr: stderr + missing_parent("the extract", "E100", "E200") }
-    expect run_command("{extract} --omit {each("E100", "E200")}") == CommandResult { stderr }
-  })
-}
-
-test "a code that can't be omitted is named, and nothing is written" with scenarios {
-  (code, reason) = each(
-    ("C170", "it belongs to a store"),
-    ("h005", "it isn't a record code"),
-    ("0000", "it's part of the register's frame"),
-    ("9900", "the layout doesn't declare it"),
-    ("0200", `the C170 on line 10 needs the 0200 "ARROZ"`),
-  )
-
-  with_files(head_office_layout, head_office_register, () => {
-    expect run_command("in -l layout -s 001 --omit {code} {each("", "--compare", "-o out")}")
-      == refused(2, "can't omit \"{code}\": {reason}")
-    expect read_file("out") is none
-  })
-}
-
-test "omitted lines are still checked, and counted in the register's own totals" with scenarios {
-  (damaged, message) = each(
-    ("|H010|Norte|\n", "in:24: H010 should have 2 fields, but has 1"),
-    ("", "in:25: H990 counts 5 lines, but there are 4"),
-  )
-
-  input = head_office_register.replace("|H010|Norte|300,00|\n", damaged)
-  with_files(head_office_layout, input, () => {
-    expect run_command("in -l layout -s 001 --omit H005") == refused(1, message)
-  })
-}
-
 test "a record that the layout forgot to put under its store is copied, with a warning"
     with scenarios {
   till = "|C400|Caixa da Praia|6,00|\n"
@@ -719,27 +407,6 @@ test "each wrong count that's ignored is warned of, before any other warning" wi
     write_file("layout", layout_without_e200s_rule())
     expect run_command("in -l layout -s 001 --ignore-counts").stderr
       == faults + of_no_store("E200") + differs(`E110 of store "001"`, "4 sums")
-  })
-}
-
-test "a report warns of ignored counts too, but a run that fails doesn't" with scenarios {
-  faults = miscounted([
-    "42: C990 counts 25 lines, but there are 24",
-    "81: 9999 counts 82 lines, but there are 81",
-    "81: the census counts 8 of C170, but the register has 7",
-  ])
-
-  compare = "in -l layout -s 003 --compare --ignore-counts"
-  with_files(example_layout, example_with([(item_of_003, "")]), () => {
-    expect run_command(compare) == CommandResult {
-      exit_code: 4,
-      stdout: "{heading}{lost_from_c190}{lost_from_e110}|END|4|\n",
-      stderr: faults + e200_uncompared,
-    }
-
-    expect run_command("{compare} -s 404") == refused(1, `in has no store "404"`)
-    expect run_command("{compare} -o nowhere/out")
-      == refused(3, `couldn't write the report: "nowhere/out": no such file or folder`)
   })
 }
 

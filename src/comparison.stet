@@ -13,7 +13,7 @@ pub data Comparison {
 }
 
 // A summary that was filed for the whole chain can't be compared with only some stores' sums.
-pub fn Comparison.leaves_out(self, kind: Kind) -> Bool {
+pub fn Comparison.needs_unchosen_stores(self, kind: Kind) -> Bool {
   claim result
     == (not @has_every_store
       and kind.summary is some(rule)
@@ -36,7 +36,7 @@ pub fn Comparison.each_difference(
   handle: fn(Record, Difference),
 ) {
   summary = kind.summary else return
-  if @layout.omitted.has(kind.code) or @leaves_out(kind) { return }
+  if @layout.omitted.has(kind.code) or @needs_unchosen_stores(kind) { return }
   parent_code = kind.ancestors.last() else panic("a summary is under a record or an opener")
   var filed: [Record] = if @filed.get(kind.code) is some(rows) { rows[..] } else { [] }
   for at, parent in extract {

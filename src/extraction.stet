@@ -7,7 +7,7 @@ import ./lines { Code }
 import ./proofs/lists
 import ./records { Record }
 import ./selection { Entry, Selection }
-import ./summaries { Omission }
+import ./summaries { MissingParent }
 
 // A record's text, and the name of the store that it belongs to.
 spec data Selected { text: List<u8>, store: List<u8>? }
@@ -181,8 +181,8 @@ pub fn Extraction.finish(take self) -> Extracted {
   @check_stores_are_whole()
 
   // Summaries come first, since they may need definitions too.
-  var omissions = List<Omission>()
-  summarized = summaries.add_all(@layout, take @records, edit omissions)
+  var missing_parents = List<MissingParent>()
+  summarized = summaries.add_all(@layout, take @records, edit missing_parents)
   proof lists.narrower_filter(
     summarized,
     each => not layout.rebuilds(each.code),
@@ -199,7 +199,7 @@ pub fn Extraction.finish(take self) -> Extracted {
     records,
     miscounts: @checker.miscounts,
     of_no_store,
-    warnings: omissions.map(omission => warning_of(@layout, @selection.chosen, omission)),
+    warnings: missing_parents.map(missing => warning_of(@layout, @selection.chosen, missing)),
     comparison: Comparison {
       layout: @layout,
       stores: @selection.chosen.keys(),
@@ -249,10 +249,10 @@ fn codes_of_no_store(layout: Layout, records: [Record]) -> List<Code> {
   layout.kinds.keys().filter(code => found.has(code))
 }
 
-fn warning_of(layout: Layout, chosen: Set<List<u8>>, omission: Omission) -> Text {
-  kind = layout.kinds[omission.summary]
+fn warning_of(layout: Layout, chosen: Set<List<u8>>, missing: MissingParent) -> Text {
+  kind = layout.kinds[missing.summary]
   summary = kind.summary else panic("only a summary leaves records out")
-  whose = if omission.store is some(position) {
+  whose = if missing.store is some(position) {
     "store {lines.quoted(chosen.key_at(position))}"
   } else {
     "the extract"

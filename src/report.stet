@@ -68,10 +68,13 @@ fn named_values(kind: Kind, group: [u8]) -> List<u8> {
   pairs.join(" ")
 }
 
-// Returns a message for each summary that the report leaves out, unless it was omitted.
+// Returns a message for each summary that couldn't be compared, unless it was omitted.
 pub fn of_uncompared(comparison: Comparison) -> List<Text> {
   comparison.layout.kinds.filter_map((code, kind) => {
-    if comparison.layout.omitted.has(code) or not comparison.leaves_out(kind) { return none }
+    if comparison.layout.omitted.has(code) or not comparison.needs_unchosen_stores(kind) {
+      return none
+    }
+
     "{code} wasn't compared, since it covers the whole chain and some stores weren't chosen"
   })
 }

@@ -15,15 +15,15 @@ type Scope = under(Size) | store(Size) | extract
 type Groups = Map<List<u8>, Group>
 type Group { first_line: Int, sums: List<Amount> }
 
-// A summary leaves out the uncanceled sources of this chosen store, or else of the whole extract,
-// since there's no parent for their rows.
-pub data Omission { summary: Code, store: Size? }
+// A summary has no parent for its rows, so the uncanceled sources of this chosen store, or else of
+// the whole extract, don't reach it.
+pub data MissingParent { summary: Code, store: Size? }
 
 // `records` mustn't have any of the register's own summaries.
 pub fn add_all(
   layout: Layout,
   take records: List<Record>,
-  edit omissions: List<Omission>,
+  edit missing_parents: List<MissingParent>,
 ) -> List<Record> {
   // It adds only summaries, and leaves the other records as they are.
   claim if succeeds {
@@ -41,7 +41,7 @@ pub fn add_all(
     if kind.summary is some(summary) and not layout.omitted.has(kind.code) {
       var totals = add_up(layout, kind, summary, records)
       records = with_rows(layout, kind, summary, edit totals, records)
-      omissions.append(omissions_of(kind, totals))
+      missing_parents.append(missing_parents_of(kind, totals))
       proof lists.narrower_filter(
         records,
         each => each.code != kind.code,
@@ -55,13 +55,13 @@ pub fn add_all(
 
 // `unplaced` has the totals that no parent took. The stores come in the order that they were
 // chosen.
-fn omissions_of(kind: Kind, unplaced: Map<Scope, Groups>) -> List<Omission> {
+fn missing_parents_of(kind: Kind, unplaced: Map<Scope, Groups>) -> List<MissingParent> {
   claim result.size == unplaced.size
   claim every scope, _ in unplaced {
-    any omission in result { omission.summary == kind.code and covers(omission, scope) }
+    any missing in result { missing.summary == kind.code and covers(missing, scope) }
   }
 
-  var omissions = List<Omission>()
+  var missing_parents = List<MissingParent>()
   for scope, _ in unplaced {
     store: Size? = match scope {
       :store(position) => position
@@ -69,10 +69,10 @@ fn omissions_of(kind: Kind, unplaced: Map<Scope, Groups>) -> List<Omission> {
       :under(_) => panic("in a summary's own block, each source is under its parent")
     }
 
-    omissions.push(Omission { summary: kind.code, store })
+    missing_parents.push(MissingParent { summary: kind.code, store })
   }
 
-  omissions.sorted_by(omission => omission.store else 0)
+  missing_parents.sorted_by(missing => missing.store else 0)
 }
 
 fn add_up(layout: Layout, kind: Kind, summary: Summary, records: [Record]) -> Map<Scope, Groups> {

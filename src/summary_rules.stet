@@ -206,8 +206,8 @@ spec fn has_parent(
   }
 }
 
-spec fn covers(omission: Omission, scope: Scope) -> Bool {
-  if omission.store is some(position) { scope == :store(position) } else { scope is :extract }
+spec fn covers(missing: MissingParent, scope: Scope) -> Bool {
+  if missing.store is some(position) { scope == :store(position) } else { scope is :extract }
 }
 
 // An outline has just a summary's rows, their parents, and any record that ends a parent.

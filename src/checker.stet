@@ -6,6 +6,11 @@ import ./lines { Block, Code }
 
 pub data BadRegister { line_number: Int, message: Text }
 
+// A fault has the same words whether it refuses a run or is only warned of.
+pub fn BadRegister.describe(self, file_name: Str) -> Text {
+  "{file_name}:{@line_number}: {@message}"
+}
+
 type Stage =
   | before_header
   | after_header

@@ -3,6 +3,7 @@ import ./extraction { Extraction }
 import ./helpers { Encoding, money }
 import ./layout_file
 import ./report
+import ./warnings
 
 const layout_text = """
   record 0000 has
@@ -138,7 +139,7 @@ fn Parent.report_lines(self) -> List<Text> {
 }
 
 fn model_warnings(compared: [Parent], stores: [Store]) -> List<Text> {
-  var warnings = List<Text>()
+  var expected = List<Text>()
   for code in ["C190", "E110", "E200"] {
     for store in stores.map(store => some(store)) + [none] {
       count = compared
@@ -147,12 +148,12 @@ fn model_warnings(compared: [Parent], stores: [Store]) -> List<Text> {
       whose = if store is some(named) { " of store \"{named.text}\"" } else { "" }
       sums = "{count} sum{if count == 1 { "" } else { "s" }}"
       if count > 0 {
-        warnings.push("{code}{whose} differs from what was filed in {sums} (see --compare)")
+        expected.push("{code}{whose} differs from what was filed in {sums} (see --compare)")
       }
     }
   }
 
-  warnings
+  expected
 }
 
 test "the report and the warnings match the model's" (
@@ -185,7 +186,7 @@ test "the report and the warnings match the model's" (
   expect report.lines_of(extract.comparison, extract.records)[1..]
       .map(line => encoding.decode(line))
     == differences + ["|END|{differences.size}|"]
-  expect report.of_differences(extract.comparison, extract.records)
+  expect warnings.of_differences(extract.comparison, extract.records)
     == model_warnings(compared, chosen)
-  expect report.of_uncompared(extract.comparison).size == Int(chosen.size < 3 and not omits_e200)
+  expect warnings.of_uncompared(extract.comparison).size == Int(chosen.size < 3 and not omits_e200)
 }

@@ -124,11 +124,12 @@ pub fn Extraction.add(edit self, line: [u8]) {
   }
 }
 
+// The extract's records, and the facts that warnings.stet and report.stet put into words.
 pub data Extracted {
   records: List<Record>,
   miscounts: List<BadRegister>,
   of_no_store: List<Code>,  // The codes that may show the figures of stores that weren't chosen.
-  warnings: List<Text>,
+  missing_parents: List<MissingParent>,
   comparison: Comparison,
 }
 
@@ -199,7 +200,7 @@ pub fn Extraction.finish(take self) -> Extracted {
     records,
     miscounts: @checker.miscounts,
     of_no_store,
-    warnings: missing_parents.map(missing => warning_of(@layout, @selection.chosen, missing)),
+    missing_parents,
     comparison: Comparison {
       layout: @layout,
       stores: @selection.chosen.keys(),
@@ -247,22 +248,4 @@ fn codes_of_no_store(layout: Layout, records: [Record]) -> List<Code> {
   }
 
   layout.kinds.keys().filter(code => found.has(code))
-}
-
-fn warning_of(layout: Layout, chosen: Set<List<u8>>, missing: MissingParent) -> Text {
-  kind = layout.kinds[missing.summary]
-  summary = kind.summary else panic("only a summary leaves records out")
-  whose = if missing.store is some(position) {
-    "store {lines.quoted(chosen.key_at(position))}"
-  } else {
-    "the extract"
-  }
-
-  parent = if kind.ancestors[..] is [_, .., code] {
-    "{code}"
-  } else {
-    "block {Char(kind.code.block())}"
-  }
-
-  "{whose} has no {parent}, so {kind.code} leaves out its {summary.source} records"
 }

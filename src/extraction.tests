@@ -2,8 +2,8 @@
 import ./helpers { Encoding, extracted, money, reported }
 import ./layout { CantOmit }
 import ./layout_file
-import ./report
 import ./samples { Rule, Sample, accepted_rules, layout_with, sample_records }
+import ./warnings
 import ./writer
 
 const layout_text = """
@@ -191,8 +191,8 @@ fn real_extract(
   var extraction = Extraction(layout, names, ignores_counts: false)
   for line in input { extraction.add(encoding.encode(line)) }
   extract = extraction.finish()
-  expect extract.warnings.is_empty()
-  expect report.of_differences(extract.comparison, extract.records).is_empty()
+  expect extract.missing_parents.is_empty()
+  expect warnings.of_differences(extract.comparison, extract.records).is_empty()
   writer.write(extract.records).map(line => encoding.decode(line))
 }
 

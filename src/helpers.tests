@@ -5,6 +5,7 @@ import ./layout_file
 import ./lines
 import ./report
 import ./selection { UnknownStore }
+import ./warnings
 
 // Tests pack records with spaces or newlines between them, without their outer pipes, and with _
 // for a space in a field. This gives each a line of its own.
@@ -83,7 +84,7 @@ pub fn extracted(layout: Str, records: Str, stores: Str, omit: Str = "") -> Text
 pub fn reported(layout: Str, records: Str, stores: Str, omit: Str = "") -> List<Text> {
   kept = extraction_of(layout_of(layout, omit), register_of(records), stores).finish()
   whole = report.lines_of(kept.comparison, kept.records).map(line => line.utf8_lossy())
-  whole[1..whole.size - 1] + report.of_uncompared(kept.comparison)
+  whole[1..whole.size - 1] + warnings.of_uncompared(kept.comparison)
 }
 
 pub fn money(cents: Int) -> Text {

@@ -4,12 +4,13 @@ import file_details
 import io
 import system
 import ./checker { BadRegister }
-import ./extraction { Extracted, Extraction }
+import ./extraction { Extraction }
 import ./layout { CantOmit }
 import ./layout_file { BadLayout }
 import ./lines
 import ./report as reports
 import ./selection { UnknownStore }
+import ./warnings
 import ./writer
 
 // Extracts chosen stores from a pipe-delimited sales register, as a complete smaller register.
@@ -32,10 +33,6 @@ Options is cli.Cli {
 }
 
 fn Options.inputs(self) -> List<Path> { [@register.path(), @layout.path()] }
-
-fn Options.describe(self, fault: BadRegister) -> Text {
-  "{@register}:{fault.line_number}: {fault.message}"
-}
 
 // The extract, or else the report.
 type Output { lines: List<List<u8>>, line_ending: Text, warnings: List<Text> }
@@ -64,26 +61,15 @@ fn read_output(options: Options) -> Output {
   var input = io.reader(options.register.path())
   line_ending = peek_line_ending(edit input)
   input.each_line(line => extraction.add(line))
-  Extracted { records, miscounts, of_no_store, warnings, comparison } = extraction.finish()
-  miscounted = miscounts.map(fault => options.describe(fault))
-  output = if options.compare {
-    Output {
-      lines: reports.lines_of(comparison, records),
-      line_ending,
-      warnings: miscounted + warnings + reports.of_uncompared(comparison),
-    }
+  extracted = extraction.finish()
+  messages = warnings.of_run(extracted, "{options.register}", is_report: options.compare)
+  texts = if options.compare {
+    reports.lines_of(extracted.comparison, extracted.records)
   } else {
-    copied = of_no_store.map(code => {
-      "{code} belongs to no store, so it's copied as it is and may show other stores' figures"
-    })
-
-    differing = reports.of_differences(comparison, records)
-    Output {
-      lines: writer.write(records),
-      line_ending,
-      warnings: miscounted + copied + warnings + differing,
-    }
+    writer.write(take extracted.records)
   }
+
+  output = Output { lines: texts, line_ending, warnings: messages }
 
   // Whatever fed the pipe may have made the file since, as `tee FILE` does.
   if has_piped_input and options.out is some(out) and replaces_file(out.path()) {
@@ -173,7 +159,7 @@ fn main() -> u8 {
   // Nothing is written until the whole register has been read and found sound.
   output = read_output(options) catch e {
     return match e {
-      BadRegister(bad) => report(1, options.describe(bad))
+      BadRegister(bad) => report(1, bad.describe("{options.register}"))
       UnknownStore(store) => report(1, "{options.register} has no store {lines.quoted(store.name)}")
       BadLayout(bad) => report(2, "{options.layout}:{bad.line_number}: {bad.message}")
       CantOmit(bad) => report(2, "can't omit {lines.quoted(bad.name)}: {bad.reason}")

@@ -1,9 +1,8 @@
-// Puts a comparison into words.
+// Writes the report that --compare asks for.
 import ./amounts
 import ./comparison { Comparison }
 import ./figures { Difference }
 import ./layout { Kind }
-import ./lines
 import ./records { Record }
 
 const heading = "|LINE|STORE|CODE|GROUP|FIELD|FILED|REBUILT|DIFFERENCE|PARENT|"
@@ -66,37 +65,4 @@ fn named_values(kind: Kind, group: [u8]) -> List<u8> {
   }
 
   pairs.join(" ")
-}
-
-// Returns a message for each summary that couldn't be compared, unless it was omitted.
-pub fn of_uncompared(comparison: Comparison) -> List<Text> {
-  comparison.layout.kinds.filter_map((code, kind) => {
-    if comparison.layout.omitted.has(code) or not comparison.needs_unchosen_stores(kind) {
-      return none
-    }
-
-    "{code} wasn't compared, since it covers the whole chain and some stores weren't chosen"
-  })
-}
-
-// Returns a warning for each summary and store that would have lines in the report. The differences
-// are only counted, since there may be more of them than the extract has lines.
-pub fn of_differences(comparison: Comparison, extract: [Record]) -> List<Text> {
-  var warnings = List<Text>()
-  for code, kind in comparison.layout.kinds {
-    var counts = Map<Size?, Int>()
-    comparison.each_difference(kind, extract, (parent, _) => counts.increment(parent.store))
-    for store in counts.keys().sorted_by(store => store else 0) {
-      whose = if store is some(position) {
-        " of store {lines.quoted(comparison.stores[position])}"
-      } else {
-        ""
-      }
-
-      sums = if counts[store] == 1 { "1 sum" } else { "{counts[store]} sums" }
-      warnings.push("{code}{whose} differs from what was filed in {sums} (see --compare)")
-    }
-  }
-
-  warnings
 }

@@ -2,7 +2,7 @@
 import ./extraction { Extraction }
 import ./helpers { Encoding, money }
 import ./layout_file
-import ./report
+import ./report { Report }
 import ./warnings
 
 const layout_text = """
@@ -183,7 +183,7 @@ test "the report and the warnings match the model's" (
   for line in register.lines { extraction.add(encoding.encode(line)) }
   extract = extraction.finish()
   differences = compared.flat_map(parent => parent.report_lines())
-  expect report.lines_of(extract.comparison, extract.records)[1..]
+  expect Report.of(extract.comparison, extract.records).lines[1..]
       .map(line => encoding.decode(line))
     == differences + ["|END|{differences.size}|"]
   expect warnings.of_differences(extract.comparison, extract.records)

@@ -3,7 +3,7 @@ import ./extraction { Extraction }
 import ./layout { CantOmit, Layout }
 import ./layout_file
 import ./lines
-import ./report
+import ./report { Report }
 import ./selection { UnknownStore }
 import ./warnings
 
@@ -83,7 +83,7 @@ pub fn extracted(layout: Str, records: Str, stores: Str, omit: Str = "") -> Text
 // Returns the report's lines of differences, and then what's said of uncompared summaries.
 pub fn reported(layout: Str, records: Str, stores: Str, omit: Str = "") -> List<Text> {
   kept = extraction_of(layout_of(layout, omit), register_of(records), stores).finish()
-  whole = report.lines_of(kept.comparison, kept.records).map(line => line.utf8_lossy())
+  whole = Report.of(kept.comparison, kept.records).lines.map(line => line.utf8_lossy())
   whole[1..whole.size - 1] + warnings.of_uncompared(kept.comparison)
 }
 

@@ -8,7 +8,7 @@ import ./extraction { Extraction }
 import ./layout { CantOmit }
 import ./layout_file { BadLayout }
 import ./lines
-import ./report as reports
+import ./report { Report }
 import ./selection { UnknownStore }
 import ./warnings
 import ./writer
@@ -35,7 +35,12 @@ Options is cli.Cli {
 fn Options.inputs(self) -> List<Path> { [@register.path(), @layout.path()] }
 
 // The extract, or else the report.
-type Output { lines: List<List<u8>>, line_ending: Text, warnings: List<Text> }
+type Output {
+  lines: List<List<u8>>,
+  line_ending: Text,
+  warnings: List<Text>,
+  reports_differences: Bool,
+}
 
 type OutputIsInput {}
 type OutputMayBeInput {}
@@ -63,13 +68,14 @@ fn read_output(options: Options) -> Output {
   input.each_line(line => extraction.add(line))
   extracted = extraction.finish()
   messages = warnings.of_run(extracted, "{options.register}", is_report: options.compare)
-  texts = if options.compare {
-    reports.lines_of(extracted.comparison, extracted.records)
+  (texts, reports_differences) = if options.compare {
+    report = Report.of(extracted.comparison, extracted.records)
+    (take report.lines, report.differences > 0)
   } else {
-    writer.write(take extracted.records)
+    (writer.write(take extracted.records), false)
   }
 
-  output = Output { lines: texts, line_ending, warnings: messages }
+  output = Output { lines: texts, line_ending, warnings: messages, reports_differences }
 
   // Whatever fed the pipe may have made the file since, as `tee FILE` does.
   if has_piped_input and options.out is some(out) and replaces_file(out.path()) {
@@ -121,7 +127,7 @@ fn write_output(output: Output, out: Path?) {
   )
 }
 
-fn report(exit_code: u8, message: Str) -> u8 {
+fn exit_with(exit_code: u8, message: Str) -> u8 {
   io.report(exit_code, "store-extract: {system.unquoted_line(message)}")
 }
 
@@ -159,24 +165,25 @@ fn main() -> u8 {
   // Nothing is written until the whole register has been read and found sound.
   output = read_output(options) catch e {
     return match e {
-      BadRegister(bad) => report(1, bad.describe("{options.register}"))
-      UnknownStore(store) => report(1, "{options.register} has no store {lines.quoted(store.name)}")
-      BadLayout(bad) => report(2, "{options.layout}:{bad.line_number}: {bad.message}")
-      CantOmit(bad) => report(2, "can't omit {lines.quoted(bad.name)}: {bad.reason}")
-      OutputIsInput(_) => report(2, "--out names one of the input files")
-      OutputMayBeInput(_) => report(2, "--out names a file that exists, and may be the piped input")
-      PrintsToInput(_) => report(2, "standard output is one of the input files")
-      io.Error(reason) => report(2, "{reason}")
+      BadRegister(bad) => exit_with(1, bad.describe("{options.register}"))
+      UnknownStore(store) =>
+        exit_with(1, "{options.register} has no store {lines.quoted(store.name)}")
+      BadLayout(bad) => exit_with(2, "{options.layout}:{bad.line_number}: {bad.message}")
+      CantOmit(bad) => exit_with(2, "can't omit {lines.quoted(bad.name)}: {bad.reason}")
+      OutputIsInput(_) => exit_with(2, "--out names one of the input files")
+      OutputMayBeInput(_) =>
+        exit_with(2, "--out names a file that exists, and may be the piped input")
+      PrintsToInput(_) => exit_with(2, "standard output is one of the input files")
+      io.Error(reason) => exit_with(2, "{reason}")
     }
   }
 
   write_output(output, options.out?.path()) catch e {
     what = if options.compare { "report" } else { "extract" }
-    return report(3, "couldn't write the {what}: {e}")
+    return exit_with(3, "couldn't write the {what}: {e}")
   }
 
   for warning in output.warnings { warn(warning) }
 
-  // A report always has its heading and its END.
-  if options.compare and output.lines.size > 2 { 4 } else { 0 }
+  if output.reports_differences { 4 } else { 0 }
 }

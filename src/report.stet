@@ -9,16 +9,20 @@ const heading = "|LINE|STORE|CODE|GROUP|FIELD|FILED|REBUILT|DIFFERENCE|PARENT|"
 
 spec fn starts_like_end(line: [u8]) -> Bool { line is ['|', 'E', ..] }
 
-// Returns the heading, a line for each difference and their count, without line endings.
-pub fn lines_of(comparison: Comparison, extract: [Record]) -> List<List<u8>> {
-  // The last line counts the differences, and a report that's cut off has no line like it.
-  claim result.size >= 2
-    and result[result.size - 1] == "|END|".bytes + decimal(result.size - 2) + ['|']
-  claim every line in result[..result.size - 1] { not starts_like_end(line) }
+pub data Report {
+  lines: List<List<u8>>,  // The heading, one for each difference, and END, without line endings.
+  differences: Size,
+}
 
-  var numbered: List<(Int, List<u8>)> = [(0, copy heading.bytes)]
+pub fn Report.of(comparison: Comparison, extract: [Record]) -> Report {
+  // The last line counts the differences, and a report that's cut off has no line like it.
+  claim result.lines.size == result.differences + 2
+    and result.lines[result.differences + 1] == "|END|".bytes + decimal(result.differences) + ['|']
+  claim every line in result.lines[..result.lines.size - 1] { not starts_like_end(line) }
+
+  var numbered = List<(Int, List<u8>)>()  // Each difference's line, after its parent's number.
   for _, kind in comparison.layout.kinds {
-    invariant numbered.size > 0 and every line in numbered { not starts_like_end(line.1) }
+    invariant every line in numbered { not starts_like_end(line.1) }
 
     comparison.each_difference(kind, extract, (parent, difference) => {
       numbered.push((parent.line_number, line_of(comparison.stores, kind, parent, difference)))
@@ -27,11 +31,12 @@ pub fn lines_of(comparison: Comparison, extract: [Record]) -> List<List<u8>> {
 
   // The sort is stable, so one parent's lines stay in the layout's order.
   numbered.sort_by_int(line => line.0)
-  var texts = List<List<u8>>()
-  for (_, text) in take numbered { texts.push(text) }
+  differences = numbered.size
+  var lines: List<List<u8>> = [copy heading.bytes]
+  for (_, text) in take numbered { lines.push(text) }
 
-  texts.push(concat(["|END|{texts.size - 1}|"]))
-  texts
+  lines.push(concat(["|END|{differences}|"]))
+  Report { lines, differences }
 }
 
 fn line_of(stores: [List<u8>], kind: Kind, parent: Record, difference: Difference) -> List<u8> {

@@ -4,8 +4,8 @@ import file_details
 import io
 import system
 import ./checker { BadRegister }
-import ./extraction { Extraction }
-import ./layout { CantOmit }
+import ./extraction { Extracted, Extraction }
+import ./layout { CantOmit, Layout }
 import ./layout_file { BadLayout }
 import ./lines
 import ./report { Report }
@@ -39,50 +39,79 @@ type Output {
   lines: List<List<u8>>,
   line_ending: Text,
   warnings: List<Text>,
-  reports_differences: Bool,
+  reports_differences: Bool = false,
 }
 
 type OutputIsInput {}
 type OutputMayBeInput {}
 type PrintsToInput {}
 
-fn read_output(options: Options) -> Output {
+// Does all of a run but the writing.
+fn prepare_output(options: Options) -> Output {
   claim never uses files except [files.read]
 
   has_piped_input = options.inputs().any(input => is_piped(input))
-  if options.out is some(out) {
-    if has_piped_input and replaces_file(out.path()) { fail OutputMayBeInput {} }
-    if io.is_same_file(out.path(), options.register.path()) { fail OutputIsInput {} }
-    if io.is_same_file(out.path(), options.layout.path()) { fail OutputIsInput {} }
-  } else if options.inputs().any(input => leads_to("/dev/stdout", input)) {
-    fail PrintsToInput {}
-  }
+  if has_piped_input { check_out_replaces_nothing(options) }
+  check_output_is_no_input(options)
 
+  (extracted, line_ending) = read_register(options, read_layout(options))
+  output = output_of(options, extracted, line_ending)
+
+  // Whatever fed the pipe may have made the file since, as `tee FILE` does.
+  if has_piped_input { check_out_replaces_nothing(options) }
+  output
+}
+
+fn read_layout(options: Options) -> Layout {
   var layout = layout_file.parse(layout_file.decode(io.read(options.layout.path())))
   for code in options.omit { layout.omit(system.raw_name_bytes(code)) }
+  layout
+}
+
+// Returns what's extracted, and how the register's lines end.
+fn read_register(options: Options, take layout: Layout) -> (Extracted, Text) {
   stores = options.stores.map(store => system.raw_name_bytes(store))
   chosen = if stores.is_empty() { none } else { stores[..] }
   var extraction = Extraction(layout, chosen, options.ignore_counts)
   var input = io.reader(options.register.path())
   line_ending = peek_line_ending(edit input)
   input.each_line(line => extraction.add(line))
-  extracted = extraction.finish()
+  (extraction.finish(), line_ending)
+}
+
+// Returns how the first line ends, and leaves it unread.
+fn peek_line_ending(edit input: io.Reader) -> Text {
+  var wanted = 1
+  while input.fill(wanted) >= wanted and not input.buffered().has('\n') {
+    wanted = 2 * input.buffered().size
+  }
+
+  if input.buffered().cut('\n').0.ends_with("\r") { "\r\n" } else { "\n" }
+}
+
+fn output_of(options: Options, take extracted: Extracted, line_ending: Str) -> Output {
   messages = warnings.of_run(extracted, "{options.register}", is_report: options.compare)
-  (texts, reports_differences) = if options.compare {
-    report = Report.of(extracted.comparison, extracted.records)
-    (take report.lines, report.differences > 0)
-  } else {
-    (writer.write(take extracted.records), false)
+  if not options.compare {
+    return Output { lines: writer.write(take extracted.records), line_ending, warnings: messages }
   }
 
-  output = Output { lines: texts, line_ending, warnings: messages, reports_differences }
+  report = Report.of(extracted.comparison, extracted.records)
+  reports_differences = report.differences > 0
+  Output { lines: take report.lines, line_ending, warnings: messages, reports_differences }
+}
 
-  // Whatever fed the pipe may have made the file since, as `tee FILE` does.
-  if has_piped_input and options.out is some(out) and replaces_file(out.path()) {
-    fail OutputMayBeInput {}
+fn check_output_is_no_input(options: Options) {
+  if options.out is some(out) {
+    if io.is_same_file(out.path(), options.register.path()) { fail OutputIsInput {} }
+    if io.is_same_file(out.path(), options.layout.path()) { fail OutputIsInput {} }
+  } else if options.inputs().any(input => leads_to("/dev/stdout", input)) {
+    fail PrintsToInput {}
   }
+}
 
-  output
+// Any file may be the one that a piped input comes from.
+fn check_out_replaces_nothing(options: Options) {
+  if options.out is some(out) and replaces_file(out.path()) { fail OutputMayBeInput {} }
 }
 
 // A pipe or a device doesn't say which file its bytes come from. Nor does a file that has no name,
@@ -103,16 +132,6 @@ fn replaces_file(out: Path) -> Bool {
 // written.
 fn leads_to(stream: Path, path: Path) -> Bool {
   io.is_same_file(stream, path) and io.stat(path)?.kind == :file
-}
-
-// Returns how the first line ends, and leaves it unread.
-fn peek_line_ending(edit input: io.Reader) -> Text {
-  var wanted = 1
-  while input.fill(wanted) >= wanted and not input.buffered().has('\n') {
-    wanted = 2 * input.buffered().size
-  }
-
-  if input.buffered().cut('\n').0.ends_with("\r") { "\r\n" } else { "\n" }
 }
 
 fn write_output(output: Output, out: Path?) {
@@ -138,10 +157,10 @@ fn warn(message: Str) {
 fn main() -> u8 {
   // The only file that's changed is the output, and not until the whole register is found sound.
   claim never uses files except [files.read, io.save_or_print]
-  claim before io.save_or_print(_, _) { Extraction.finish returned _ and read_output returned _ }
+  claim before io.save_or_print(_, _) { Extraction.finish returned _ and prepare_output returned _ }
 
   // A failure is never reported as a success.
-  claim if read_output failed _ or io.save_or_print failed _ { result is not 0 | 4 }
+  claim if prepare_output failed _ or io.save_or_print failed _ { result is not 0 | 4 }
   claim if result is 0 | 4 { write_output returned _ or cli.report called }
 
   // The output goes where --out says, once that's known not to be the register.
@@ -163,7 +182,7 @@ fn main() -> u8 {
   if options.inputs().any(input => leads_to("/dev/stderr", input) catch _ { false }) { return 2 }
 
   // Nothing is written until the whole register has been read and found sound.
-  output = read_output(options) catch e {
+  output = prepare_output(options) catch e {
     return match e {
       BadRegister(bad) => exit_with(1, bad.describe("{options.register}"))
       UnknownStore(store) =>

@@ -1,6 +1,5 @@
 // What a layout says about each kind of record. layout_file.stet reads and checks one.
 import ./lines { Code }
-import ./proofs/numbers
 
 pub data Kind {
   code: Code,
@@ -84,48 +83,6 @@ pub fn Kind.depth(self) -> Size { @ancestors.size }
 
 // Returns the codes from the block's opener down to this kind itself.
 pub fn Kind.path(self) -> List<Code> { @ancestors + [@code] }
-
-spec fn is_number(text: [u8]) -> Bool {
-  not text.is_empty() and every byte in text { byte is '0'..='9' }
-}
-
-// A field's padding is ignored, numbers of any size match by value, and a blank matches nothing.
-spec fn has_status(field: [u8], value: [u8]) -> Bool {
-  status = field.trim_chars(lines.padding)
-  if is_number(status) and is_number(value) {
-    value_of_digits(status, 10) == value_of_digits(value, 10)
-  } else {
-    not status.is_empty() and status == value
-  }
-}
-
-// Whether the record's status is one of those that cancel it.
-pub spec fn Kind.marks_canceled(self, line: [u8]) -> Bool {
-  @cancellation is some(rule)
-    and any value in rule.values { has_status(lines.field_of(line, rule.field), value) }
-}
-
-pub fn Kind.is_canceled(self, line: [u8]) -> Bool {
-  claim result == @marks_canceled(line)
-
-  cancellation = @cancellation else return false
-  status = lines.field(line, cancellation.field).trim_chars(lines.padding)
-  not status.is_empty() and cancellation.values.any(value => is_same_status(status, value))
-}
-
-// Numbers are compared by their digits, since they may be too long for an Int.
-fn is_same_status(status: [u8], value: [u8]) -> Bool {
-  claim result
-    == if is_number(status) and is_number(value) {
-      value_of_digits(status, 10) == value_of_digits(value, 10)
-    } else {
-      status == value
-    }
-
-  if not lines.is_digits(status) or not lines.is_digits(value) { return status == value }
-  proof numbers.same_value_is_same_digits(status, value)
-  status.trim_start_chars("0") == value.trim_start_chars("0")
-}
 
 // Whether records of this kind name a store, or are at any depth under one that does.
 pub spec fn Layout.belongs_to_stores(self, kind: Kind) -> Bool {

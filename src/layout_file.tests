@@ -1,4 +1,5 @@
 import ./helpers { Encoding }
+import ./statuses { is_canceled }
 
 const header = "record 0000 has NAME\n"
 
@@ -221,9 +222,9 @@ test "a status cancels just if it's the layout's text, whichever the register's 
   // Ā is U+0100, the first character that Latin-1 lacks.
   for value in statuses.filter(status => status.char_list().all(is_alphanumeric)) + ["AĀ"] {
     kind = parse(header + "record C100 has A\ncanceled when A is {value}").kinds[code("C100")]
-    expect kind.is_canceled("|C100|{value}|")
+    expect is_canceled(kind, "|C100|{value}|")
     for status in statuses + ["A", "A?", "A\u{0}"] {
-      expect kind.is_canceled(encoding.encode("|C100|{status}|")) == (status == value)
+      expect is_canceled(kind, encoding.encode("|C100|{status}|")) == (status == value)
     }
   }
 }

@@ -6,6 +6,7 @@ import ./layout { Column, FieldAt, Kind, Layout, Summary }
 import ./lines { Code }
 import ./proofs/lists
 import ./records { Record }
+import ./statuses
 
 // The records that are added up together: those under the record at this position, or else, for a
 // summary in another block, those of a store or of the whole extract.
@@ -170,7 +171,7 @@ fn addends_in(summary: Summary, record: Record) -> List<Amount> {
 }
 
 fn is_canceled(layout: Layout, record: Record) -> Bool {
-  layout.kinds[record.code].is_canceled(record.text)
+  statuses.is_canceled(layout.kinds[record.code], record.text)
 }
 
 // Returns the scope that a source or a summary's parent falls in, if they're in different blocks.

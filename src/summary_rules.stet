@@ -23,7 +23,7 @@ spec fn path_to(layout: Layout, records: [Record], at: Int) -> [Int] {
 
 spec fn is_marked_canceled(layout: Layout, records: [Record], at: Int) -> Bool {
   record = records.get(at) else return false
-  layout.kinds.get(record.code) is some(kind) and kind.marks_canceled(record.text)
+  layout.kinds.get(record.code) is some(kind) and statuses.is_canceled_by_rule(kind, record.text)
 }
 
 // Whether a record is canceled, or is at any depth under one that is.

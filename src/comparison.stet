@@ -2,11 +2,13 @@
 import ./figures { Difference }
 import ./layout { Kind, Layout }
 import ./lines { Code }
+import ./omitting { Omitted }
 import ./records { Record }
 
 // All that it takes to compare an extract, apart from its own records.
 pub data Comparison {
   layout: Layout,
+  omitted: Omitted,
   stores: List<List<u8>>,  // The chosen ones' names.
   has_every_store: Bool,
   filed: Map<Code, List<Record>>,  // Each summary's rows, in the register's order.
@@ -36,7 +38,7 @@ pub fn Comparison.each_difference(
   handle: fn(Record, Difference),
 ) {
   summary = kind.summary else return
-  if @layout.omitted.has(kind.code) or @needs_unchosen_stores(kind) { return }
+  if @omitted.codes.has(kind.code) or @needs_unchosen_stores(kind) { return }
   parent_code = kind.ancestors.last() else panic("a summary is under a record or an opener")
   var filed: [Record] = if @filed.get(kind.code) is some(rows) { rows[..] } else { [] }
   for at, parent in extract {

@@ -2,6 +2,7 @@
 import ./extraction { Extraction }
 import ./helpers { Encoding, money }
 import ./layout_file
+import ./omitting { Omitted }
 import ./report { Report }
 import ./warnings
 
@@ -175,11 +176,11 @@ test "the report and the warnings match the model's" (
   })
 
   names = options.map(store => encoding.encode(store.text))
-  var layout = layout_file.parse(layout_text)
-  if omits_e200 { layout.omit("E200") }
-  var extraction =
-    Extraction(layout, if options.is_empty() { none } else { names[..] }, ignores_counts: true)
-
+  wanted = if options.is_empty() { none } else { names[..] }
+  layout = layout_file.parse(layout_text)
+  var omitted = Omitted()
+  if omits_e200 { omitted.add(layout, "E200") }
+  var extraction = Extraction(layout, omitted, wanted, ignores_counts: true)
   for line in register.lines { extraction.add(encoding.encode(line)) }
   extract = extraction.finish()
   differences = compared.flat_map(parent => parent.report_lines())

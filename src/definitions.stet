@@ -2,8 +2,9 @@
 part definition_rules, proofs/definitions
 
 import graph
-import ./layout { CantOmit, Layout, Reference }
+import ./layout { Layout, Reference }
 import ./lines { Code }
+import ./omitting { CantOmit, Omitted }
 import ./records { Record }
 
 // What a reference asks for. Two stores may each have their own definition with the same key.
@@ -125,7 +126,7 @@ fn Catalog.of(layout: Layout, records: [Record]) -> Catalog {
   catalog
 }
 
-pub fn keep_needed(layout: Layout, take records: List<Record>) -> List<Record> {
+pub fn keep_needed(layout: Layout, omitted: Omitted, take records: List<Record>) -> List<Record> {
   // It keeps the ordinary records and just the needed definitions, whole, unchanged and in order.
   spec given = old records
   claim if succeeds {
@@ -177,7 +178,7 @@ pub fn keep_needed(layout: Layout, take records: List<Record>) -> List<Record> {
       if refers_to(layout, record, name) { is_used(layout, given, names, name) }
     }
 
-    catalog.check_references(layout, record)
+    catalog.check_references(layout, omitted, record)
     kept.push(record)
   }
 
@@ -223,7 +224,7 @@ fn name_in(layout: Layout, record: Record, reference: Reference) -> Name? {
   Name { code: reference.target, store, key }
 }
 
-fn Catalog.check_references(self, layout: Layout, record: Record) {
+fn Catalog.check_references(self, layout: Layout, omitted: Omitted, record: Record) {
   claim succeeds == every name: Name {
     not refers_to(layout, record, name) or @times_defined(name) == 1
   }
@@ -233,7 +234,7 @@ fn Catalog.check_references(self, layout: Layout, record: Record) {
     number = @names.position(name) else panic("every reference has been numbered")
     problem = match @defined_on[number][..] {
       [_] => continue
-      [] if layout.omitted.get(name.code) is some(named) => fail CantOmit {
+      [] if omitted.codes.get(name.code) is some(named) => fail CantOmit {
         name: named.value,
         reason: "the {record.code} on line {record.line_number} needs the {name.code}"
           + " {lines.quoted(name.key)}",

@@ -2,8 +2,9 @@
 import ./checker { BadRegister, Checker }
 import ./comparison { Comparison }
 import ./definitions
-import ./layout { CantOmit, Layout }
+import ./layout { Layout }
 import ./lines { Code }
+import ./omitting { CantOmit, Omitted }
 import ./proofs/lists
 import ./records { Record }
 import ./selection { Entry, Selection }
@@ -12,20 +13,24 @@ import ./summaries { MissingParent }
 // A record's text, and the name of the store that it belongs to.
 spec data Selected { text: List<u8>, store: List<u8>? }
 
+spec fn has_omitted_code(omitted: Omitted, line: [u8]) -> Bool {
+  line is ['|', a, b, c, d, '|', ..] and omitted.codes.has(Code([a, b, c, d]))
+}
+
 // The records of the wanted stores, and the whole chain's that aren't omitted. They're the
 // register's rows of this summary, or else all that aren't any summary's.
 spec fn selected(
-  layout: Layout,
+  omitted: Omitted,
   entries: [Entry],
   wanted: Set<List<u8>>?,
   summary: Code?,
 ) -> [Selected] {
   last = entries.last() else return []
-  earlier = selected(layout, entries[..entries.size - 1], wanted, summary)
+  earlier = selected(omitted, entries[..entries.size - 1], wanted, summary)
   store = selection.store_at(entries, last.depth())
   if last.kind.summary.map(_ => last.kind.code) != summary { return earlier }
   if store is some(name) and wanted is some(names) and not names.has(name) { return earlier }
-  if store is none and layout.omits(last.text) { return earlier }
+  if store is none and has_omitted_code(omitted, last.text) { return earlier }
   earlier + [Selected { text: last.text, store }]
 }
 
@@ -46,6 +51,7 @@ spec fn as_selected(record: Record, chosen: Set<List<u8>>) -> Selected {
 
 pub type Extraction {
   layout: Layout,
+  omitted: Omitted,
   checker: Checker,
   selection: Selection,
   records: List<Record> = [],
@@ -53,15 +59,15 @@ pub type Extraction {
 }
   // It holds every record of the chosen stores, unchanged and in order, and none of another store.
   claim @records.map(record => as_selected(record, @selection.chosen))
-    == selected(@layout, @selection.seen, @selection.wanted(), none)
+    == selected(@omitted, @selection.seen, @selection.wanted(), none)
   // The same goes for the rows that were filed.
   claim every summary: Code {
     rows_in(@filed, summary).map(record => as_selected(record, @selection.chosen))
-      == selected(@layout, @selection.seen, @selection.wanted(), summary)
+      == selected(@omitted, @selection.seen, @selection.wanted(), summary)
   }
   // Of what's omitted, it holds only the chosen stores' records, for which it will refuse.
   claim every record in @records {
-    record.store is not none or not @layout.omitted.has(record.code)
+    record.store is not none or not @omitted.codes.has(record.code)
   }
   claim are_numbered(@records, @selection.chosen)
   claim every summary: Code { are_numbered(rows_in(@filed, summary), @selection.chosen) }
@@ -69,6 +75,7 @@ pub type Extraction {
 // With no list of stores, it chooses them all.
 pub fn Extraction.new(
   take layout: Layout,
+  take omitted: Omitted,
   stores: [List<u8>]?,
   ignores_counts: Bool,
 ) -> Extraction {
@@ -78,15 +85,15 @@ pub fn Extraction.new(
 
   claim result.selection.chooses_all == (stores is none)
   claim result.selection.seen.is_empty()
-  claim identical(result.layout, old layout)
+  claim identical(result.layout, old layout) and identical(result.omitted, old omitted)
 
-  Extraction { layout, checker: Checker(ignores_counts), selection: Selection(stores) }
+  Extraction { layout, omitted, checker: Checker(ignores_counts), selection: Selection(stores) }
 }
 
 // Other stores' records and omitted ones are dropped here, so memory grows with the extract and not
 // the register.
 pub fn Extraction.add(edit self, line: [u8]) {
-  claim identical(@layout, old @layout)
+  claim identical(@layout, old @layout) and identical(@omitted, old @omitted)
   claim identical(@selection.wanted(), (old @selection).wanted())
 
   // The selection sees each of the register's records once, as the kind that its code names.
@@ -114,7 +121,7 @@ pub fn Extraction.add(edit self, line: [u8]) {
     :other_store => return
   }
 
-  if store is none and @layout.omitted.has(code) { return }
+  if store is none and @omitted.codes.has(code) { return }
 
   record = Record(code, line, line_number, store)
   if kind.summary is none {
@@ -155,7 +162,7 @@ pub fn Extraction.finish(take self) -> Extracted {
 
   // No record has an omitted code, not even a rebuilt one.
   claim if succeeds {
-    every record in result.records { not layout.omitted.has(record.code) }
+    every record in result.records { not (old @omitted).codes.has(record.code) }
   }
 
   // If a store was left out, just the records that nothing accounts for have their codes noted.
@@ -183,7 +190,7 @@ pub fn Extraction.finish(take self) -> Extracted {
 
   // Summaries come first, since they may need definitions too.
   var missing_parents = List<MissingParent>()
-  summarized = summaries.add_all(@layout, take @records, edit missing_parents)
+  summarized = summaries.add_all(@layout, @omitted, take @records, edit missing_parents)
   proof lists.narrower_filter(
     summarized,
     each => not layout.rebuilds(each.code),
@@ -194,7 +201,7 @@ pub fn Extraction.finish(take self) -> Extracted {
     each => not layout.rebuilds(each.code),
     each => layout.is_plain(each.code),
   )
-  records = definitions.keep_needed(@layout, summarized)
+  records = definitions.keep_needed(@layout, @omitted, summarized)
   of_no_store = if @selection.has_every_store { [] } else { codes_of_no_store(@layout, records) }
   Extracted {
     records,
@@ -203,6 +210,7 @@ pub fn Extraction.finish(take self) -> Extracted {
     missing_parents,
     comparison: Comparison {
       layout: @layout,
+      omitted: @omitted,
       stores: @selection.chosen.keys(),
       has_every_store: @selection.has_every_store,
       filed: take @filed,
@@ -212,11 +220,11 @@ pub fn Extraction.finish(take self) -> Extracted {
 
 // A store's record may be under one of the chain's, and can be neither dropped nor kept without it.
 fn Extraction.check_stores_are_whole(self) {
-  claim succeeds == every record in @records { not @layout.omitted.has(record.code) }
+  claim succeeds == every record in @records { not @omitted.codes.has(record.code) }
 
   for record in @records {
     position = record.store else continue
-    named = @layout.omitted.get(record.code) else continue
+    named = @omitted.codes.get(record.code) else continue
     whose = lines.quoted(@selection.chosen.key_at(position))
     fail CantOmit {
       name: named.value,

@@ -1,7 +1,7 @@
 // Compares whole extracts with a slow, plain model that's written from SPEC.md and README.md.
 import ./helpers { Encoding, extracted, money, reported }
-import ./layout { CantOmit }
 import ./layout_file
+import ./omitting { CantOmit, Omitted }
 import ./samples { Rule, Sample, accepted_rules, layout_with, sample_records }
 import ./warnings
 import ./writer
@@ -98,11 +98,11 @@ fn with_census(body: List<Text>) -> List<Text> {
     + ["|9990|{draft.count(line => line.starts_with("|9"))}|", "|9999|{draft.size}|"]
 }
 
-table Omitted | code: Str {
-  ingredients | "0210"
-  measures    | "0211"
-  tax_total   | "E900"
-  fee_total   | "E910"
+table Omittable | code: Str {
+  ingredients   | "0210"
+  measures      | "0211"
+  tax_total     | "E900"
+  fee_total     | "E910"
 }
 
 fn register(
@@ -110,7 +110,7 @@ fn register(
   stores: [Id],
   products: [Id],
   units: [Id],
-  omit: [Omitted] = [],
+  omit: [Omittable] = [],
 ) -> List<Text> {
   var catalog = units.map(unit => "|0190|{unit}|")
   for id in products {
@@ -155,7 +155,7 @@ fn measures_in(product: Product, unit: Id) -> Bool {
   product.unit == unit or product.ingredients.any(ingredient => ingredient.unit == unit)
 }
 
-fn model_extract(take month: Month, stores: [Id], omit: [Omitted]) -> List<Text> {
+fn model_extract(take month: Month, stores: [Id], omit: [Omittable]) -> List<Text> {
   for edit product in month.products {
     if omit.has(:ingredients) { product.ingredients.clear() }
     if omit.has(:measures) {
@@ -183,12 +183,13 @@ fn real_extract(
   input: [Text],
   stores: [Id],
   encoding: Encoding = :utf8,
-  omit: [Omitted] = [],
+  omit: [Omittable] = [],
 ) -> List<Text> {
   names = stores.map(store => copy "{store}".bytes)
-  var layout = layout_file.parse(layout_text)
-  for omitted in omit { layout.omit(omitted.code) }
-  var extraction = Extraction(layout, names, ignores_counts: false)
+  layout = layout_file.parse(layout_text)
+  var omitted = Omitted()
+  for named in omit { omitted.add(layout, named.code) }
+  var extraction = Extraction(layout, omitted, names, ignores_counts: false)
   for line in input { extraction.add(encoding.encode(line)) }
   extract = extraction.finish()
   expect extract.missing_parents.is_empty()
@@ -201,7 +202,7 @@ test "the extract matches the model's" (
   first: Id,
   others: List<Id>,
   encoding: Encoding,
-  omit: List<Omitted>,
+  omit: List<Omittable>,
 ) {
   chosen = [first] + others
   input = register(month, everything, everything, everything)
@@ -254,9 +255,9 @@ test "on any layout, omitting is like deleting by hand, unless the extract can't
     return
   }
 
-  omitting = extracted(layout, sample_records, "1", omit: named.code)
+  with_option = extracted(layout, sample_records, "1", omit: named.code)
   if rules.has((inner, :store)) {
-    expect omitting.starts_with("can't omit {named.code}: the {inner.code} of store \"1\"")
+    expect with_option.starts_with("can't omit {named.code}: the {inner.code} of store \"1\"")
     return
   }
 
@@ -266,9 +267,9 @@ test "on any layout, omitting is like deleting by hand, unless the extract can't
   left = sample_records.words().filter(record => not gone.has(record[..4])).join(" ")
   by_hand = extracted(layout_with(unbuilt), left, "1")
   if gone.any(code => by_hand.contains("needs the {code}")) {
-    expect omitting.starts_with("can't omit {named.code}: ")
+    expect with_option.starts_with("can't omit {named.code}: ")
   } else {
     // A refusal names the same record, but any line numbers after that have moved.
-    expect omitting.cut(':').0 == by_hand.cut(':').0
+    expect with_option.cut(':').0 == by_hand.cut(':').0
   }
 }

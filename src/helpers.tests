@@ -1,8 +1,9 @@
 import ./checker { BadRegister }
 import ./extraction { Extraction }
-import ./layout { CantOmit, Layout }
+import ./layout { Layout }
 import ./layout_file
 import ./lines
+import ./omitting { CantOmit, Omitted }
 import ./report { Report }
 import ./selection { UnknownStore }
 import ./warnings
@@ -49,14 +50,12 @@ pub fn recounted(register: Str) -> Text {
     + "|9990|{codes.size + 7}|\n|9999|{body.size + codes.size + 7}|\n"
 }
 
-fn layout_of(text: Str, omit: Str) -> Layout {
-  var layout = layout_file.parse("record 0000 has\n{text}")
-  for code in omit.words() { layout.omit(code) }
-  layout
-}
+fn layout_of(text: Str) -> Layout { layout_file.parse("record 0000 has\n{text}") }
 
-fn extraction_of(layout: Layout, register: [Text], stores: Str) -> Extraction {
-  var extraction = Extraction(layout, stores.words().map(store => copy store.bytes), true)
+fn extraction_of(layout: Layout, register: [Text], stores: Str, omit: Str) -> Extraction {
+  var omitted = Omitted()
+  for code in omit.words() { omitted.add(layout, code) }
+  var extraction = Extraction(layout, omitted, stores.words().map(store => copy store.bytes), true)
   for line in register { extraction.add(line) }
   extraction
 }
@@ -64,8 +63,8 @@ fn extraction_of(layout: Layout, register: [Text], stores: Str) -> Extraction {
 // Extracts stores from packed records. The answer is packed too, or says why it failed.
 pub fn extracted(layout: Str, records: Str, stores: Str, omit: Str = "") -> Text {
   register = register_of(records)
-  parsed = layout_of(layout, omit)
-  extraction = extraction_of(parsed, register, stores)
+  parsed = layout_of(layout)
+  extraction = extraction_of(parsed, register, stores, omit)
   kept = extraction.finish() catch e {
     return match e {
       BadRegister(bad) => "{register[bad.line_number - 1]}: {bad.message}"
@@ -82,7 +81,7 @@ pub fn extracted(layout: Str, records: Str, stores: Str, omit: Str = "") -> Text
 
 // Returns the report's lines of differences, and then what's said of uncompared summaries.
 pub fn reported(layout: Str, records: Str, stores: Str, omit: Str = "") -> List<Text> {
-  kept = extraction_of(layout_of(layout, omit), register_of(records), stores).finish()
+  kept = extraction_of(layout_of(layout), register_of(records), stores, omit).finish()
   whole = Report.of(kept.comparison, kept.records).lines.map(line => line.utf8_lossy())
   whole[1..whole.size - 1] + warnings.of_uncompared(kept.comparison)
 }

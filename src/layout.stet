@@ -38,45 +38,6 @@ pub data FieldAt { depth: Size, field: Size }
 pub data Layout {
   // These are in the order of the layout's file. They include every block's opener.
   kinds: Map<Code, Kind>,
-  // Each code that this run leaves out, with the one that was named: its own, or one it's under.
-  omitted: Map<Code, Code> = Map(),
-}
-
-pub data CantOmit { name: List<u8>, reason: Text }
-
-// Leaves out the records with this code, and all that's under them.
-pub fn Layout.omit(edit self, name: [u8]) {
-  claim identical(@kinds, old @kinds)
-  claim every code: Code {
-    if succeeds {
-      @omitted.has(code)
-        == ((old @omitted).has(code)
-          or @kinds.get(code) is some(kind)
-            and (code.value[..] == name or any outer in kind.ancestors { outer.value[..] == name }))
-    }
-  }
-
-  // Just the chain's own records can be omitted, and not the header or an opener.
-  claim succeeds
-    == (Code.read(name) is some(code)
-      and @kinds.get(code) is some(kind)
-      and not kind.ancestors.is_empty()
-      and not @belongs_to_stores(kind))
-
-  named = Code.read(name) else fail CantOmit { name, reason: "it isn't a record code" }
-  kind = @kinds.get(named) else fail CantOmit { name, reason: "the layout doesn't declare it" }
-  if kind.depth() == 0 {
-    fail CantOmit { name, reason: "it's part of the register's frame" }
-  }
-
-  if @is_per_store(kind) { fail CantOmit { name, reason: "it belongs to a store" } }
-  for code, inner in @kinds {
-    if code == named or inner.ancestors.has(named) { @omitted[code] = named }
-  }
-}
-
-pub spec fn Layout.omits(self, line: [u8]) -> Bool {
-  line is ['|', a, b, c, d, '|', ..] and @omitted.has(Code([a, b, c, d]))
 }
 
 pub fn Kind.depth(self) -> Size { @ancestors.size }

@@ -5,9 +5,9 @@ import io
 import system
 import ./checker { BadRegister }
 import ./extraction { Extracted, Extraction }
-import ./layout { CantOmit, Layout }
 import ./layout_file { BadLayout }
 import ./lines
+import ./omitting { CantOmit, Omitted }
 import ./report { Report }
 import ./selection { UnknownStore }
 import ./warnings
@@ -54,7 +54,7 @@ fn prepare_output(options: Options) -> Output {
   if has_piped_input { check_out_replaces_nothing(options) }
   check_output_is_no_input(options)
 
-  (extracted, line_ending) = read_register(options, read_layout(options))
+  (extracted, line_ending) = read_register(options, start_extraction(options))
   output = output_of(options, extracted, line_ending)
 
   // Whatever fed the pipe may have made the file since, as `tee FILE` does.
@@ -62,17 +62,18 @@ fn prepare_output(options: Options) -> Output {
   output
 }
 
-fn read_layout(options: Options) -> Layout {
-  var layout = layout_file.parse(layout_file.decode(io.read(options.layout.path())))
-  for code in options.omit { layout.omit(system.raw_name_bytes(code)) }
-  layout
+// Reads the layout, and applies the options to it.
+fn start_extraction(options: Options) -> Extraction {
+  layout = layout_file.parse(layout_file.decode(io.read(options.layout.path())))
+  var omitted = Omitted()
+  for code in options.omit { omitted.add(layout, system.raw_name_bytes(code)) }
+  stores = options.stores.map(store => system.raw_name_bytes(store))
+  chosen = if stores.is_empty() { none } else { stores[..] }
+  Extraction(layout, omitted, chosen, options.ignore_counts)
 }
 
 // Returns what's extracted, and how the register's lines end.
-fn read_register(options: Options, take layout: Layout) -> (Extracted, Text) {
-  stores = options.stores.map(store => system.raw_name_bytes(store))
-  chosen = if stores.is_empty() { none } else { stores[..] }
-  var extraction = Extraction(layout, chosen, options.ignore_counts)
+fn read_register(options: Options, take extraction: Extraction) -> (Extracted, Text) {
   var input = io.reader(options.register.path())
   line_ending = peek_line_ending(edit input)
   input.each_line(line => extraction.add(line))

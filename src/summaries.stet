@@ -4,6 +4,7 @@ part summary_rules, proofs/summaries
 import ./amounts { Amount }
 import ./layout { Column, FieldAt, Kind, Layout, Summary }
 import ./lines { Code }
+import ./omitting { Omitted }
 import ./proofs/lists
 import ./records { Record }
 import ./statuses
@@ -23,6 +24,7 @@ pub data MissingParent { summary: Code, store: Size? }
 // `records` mustn't have any of the register's own summaries.
 pub fn add_all(
   layout: Layout,
+  omitted: Omitted,
   take records: List<Record>,
   edit missing_parents: List<MissingParent>,
 ) -> List<Record> {
@@ -34,12 +36,12 @@ pub fn add_all(
   // It adds no rows of an omitted summary.
   claim if succeeds {
     every record in result {
-      not layout.omitted.has(record.code) or (old records).has(record)
+      not omitted.codes.has(record.code) or (old records).has(record)
     }
   }
 
   for _, kind in layout.kinds {
-    if kind.summary is some(summary) and not layout.omitted.has(kind.code) {
+    if kind.summary is some(summary) and not omitted.codes.has(kind.code) {
       var totals = add_up(layout, kind, summary, records)
       records = with_rows(layout, kind, summary, edit totals, records)
       missing_parents.append(missing_parents_of(kind, totals))

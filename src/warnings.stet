@@ -45,7 +45,7 @@ fn of_missing_parent(comparison: Comparison, missing: MissingParent) -> Text {
 // Returns a warning for each summary that couldn't be compared, unless it was omitted.
 pub fn of_uncompared(comparison: Comparison) -> List<Text> {
   comparison.layout.kinds.filter_map((code, kind) => {
-    if comparison.layout.omitted.has(code) or not comparison.needs_unchosen_stores(kind) {
+    if comparison.omitted.codes.has(code) or not comparison.needs_unchosen_stores(kind) {
       return none
     }
 

@@ -13,9 +13,10 @@ const layout_text = """
   """
 
 fn omitted_by(names: [Str]) -> Text {
-  var layout = layout_file.parse(layout_text)
-  for name in names { layout.omit(name) }
-  layout.omitted.keys().map(code => "{code}").join(" ")
+  layout = layout_file.parse(layout_text)
+  var omitted = Omitted()
+  for name in names { omitted.add(layout, name) }
+  omitted.codes.keys().map(code => "{code}").join(" ")
 }
 
 test "a code is omitted with all that's under it, however often it's given" {

@@ -19,9 +19,9 @@ pub fn Comparison.needs_unchosen_stores(self, kind: Kind) -> Bool {
   claim result
     == (not @has_every_store
       and kind.summary is some(rule)
-      and not @layout.belongs_to_stores(kind)
+      and not @layout.is_per_store_by_rule(kind)
       and @layout.kinds.get(rule.source) is some(source)
-      and @layout.belongs_to_stores(source))
+      and @layout.is_per_store_by_rule(source))
 
   summary = kind.summary else return false
   not @has_every_store

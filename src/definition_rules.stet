@@ -17,7 +17,7 @@ spec fn defined_name(layout: Layout, record: Record) -> Name? {
 spec fn referred_name(layout: Layout, record: Record, reference: Reference) -> Name? {
   key = lines.field_of(record.text, reference.field)
   if key.is_empty() { return none }
-  is_own = layout.belongs_to_stores(try layout.kinds.get(reference.target))
+  is_own = layout.is_per_store_by_rule(try layout.kinds.get(reference.target))
   Name { code: reference.target, store: if is_own { record.store } else { none }, key }
 }
 
@@ -39,7 +39,7 @@ spec fn latest_name(layout: Layout, records: [Record], at: Int) -> Name? {
 // The definition that a record is, or is under. It's none for an ordinary record.
 spec fn definition_of(layout: Layout, records: [Record], at: Int) -> Name? {
   record = try records.get(at)
-  if layout.belongs_to_definitions(try layout.kinds.get(record.code)) {
+  if layout.is_in_definition_by_rule(try layout.kinds.get(record.code)) {
     latest_name(layout, records, at)
   } else {
     none

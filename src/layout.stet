@@ -1,4 +1,6 @@
 // What a layout says about each kind of record. layout_file.stet reads and checks one.
+part layout_rules
+
 import ./lines { Code }
 
 pub data Kind {
@@ -45,40 +47,16 @@ pub fn Kind.depth(self) -> Size { @ancestors.size }
 // Returns the codes from the block's opener down to this kind itself.
 pub fn Kind.path(self) -> List<Code> { @ancestors + [@code] }
 
-// Whether records of this kind name a store, or are at any depth under one that does.
-pub spec fn Layout.belongs_to_stores(self, kind: Kind) -> Bool {
-  kind.store_field is not none or any code in kind.ancestors {
-    @kinds.get(code) is some(outer) and outer.store_field is not none
-  }
-}
-
 pub fn Layout.is_per_store(self, kind: Kind) -> Bool {
-  claim result == @belongs_to_stores(kind)
+  claim result == @is_per_store_by_rule(kind)
 
   kind.store_field is not none or kind.ancestors.any(code => @kinds[code].store_field is not none)
 }
 
-// Whether records of this kind are definitions, or are at any depth under one.
-pub spec fn Layout.belongs_to_definitions(self, kind: Kind) -> Bool {
-  kind.key_field is not none or any code in kind.ancestors {
-    @kinds.get(code) is some(outer) and outer.key_field is not none
-  }
-}
-
 pub fn Layout.is_in_definition(self, kind: Kind) -> Bool {
-  claim result == @belongs_to_definitions(kind)
+  claim result == @is_in_definition_by_rule(kind)
 
   kind.key_field is not none or kind.ancestors.any(code => @kinds[code].key_field is not none)
-}
-
-// Whether records with this code are discarded and rebuilt.
-pub spec fn Layout.rebuilds(self, code: Code) -> Bool {
-  any _, kind in @kinds { kind.code == code and kind.summary is not none }
-}
-
-// Whether records with this code are neither summaries nor part of a definition.
-pub spec fn Layout.is_plain(self, code: Code) -> Bool {
-  not @rebuilds(code) and @kinds.get(code) is some(kind) and not @belongs_to_definitions(kind)
 }
 
 // Whether a record of `kind` ends the place where records of `earlier` may go under their parent.

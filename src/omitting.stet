@@ -27,7 +27,7 @@ pub fn Omitted.add(edit self, layout: Layout, name: [u8]) {
     == (Code.read(name) is some(code)
       and layout.kinds.get(code) is some(kind)
       and not kind.ancestors.is_empty()
-      and not layout.belongs_to_stores(kind))
+      and not layout.is_per_store_by_rule(kind))
 
   named = Code.read(name) else fail CantOmit { name, reason: "it isn't a record code" }
   kind = layout.kinds.get(named)

@@ -36,7 +36,7 @@ spec fn scope_of(layout: Layout, kind: Kind, source: Record, path: [Int]) -> Sco
     return :under(try Size.of(try path.get(kind.ancestors.size - 1)))
   }
 
-  if layout.belongs_to_stores(kind) { :store(try source.store) } else { :extract }
+  if layout.is_per_store_by_rule(kind) { :store(try source.store) } else { :extract }
 }
 
 spec fn field_at(records: [Record], path: [Int], place: FieldAt) -> [u8] {
@@ -187,7 +187,7 @@ spec fn scope_under(
   at: Int,
 ) -> Scope? {
   if summary.source.value[0] == kind.code.value[0] { return :under(try Size.of(at)) }
-  if layout.belongs_to_stores(kind) { :store(try parent.store) } else { :extract }
+  if layout.is_per_store_by_rule(kind) { :store(try parent.store) } else { :extract }
 }
 
 // Whether one of the first `size` records is the parent of this scope's rows.

@@ -100,10 +100,7 @@ fn Checker.error(self, message: Str) -> BadRegister {
 // Fails if a line with this code can't come next.
 fn Checker.stage_after(self, code: Code) -> Stage {
   block = code.block()
-  is_opener = code == lines.opener_of(block)
-  if (is_opener or code == lines.header_code) and @counted[code] > 1 {
-    fail @error("this is a second {code}")
-  }
+  if code.is_header_or_opener() and @counted[code] > 1 { fail @error("this is a second {code}") }
 
   match @stage {
     :before_header if code == lines.header_code => :after_header
@@ -114,7 +111,7 @@ fn Checker.stage_after(self, code: Code) -> Stage {
     :in_block(open) if block == open => :in_block(open)
     :in_block(open) => fail @error("expected {lines.closer_of(open)} before {code}")
     :between_blocks if code == census.opener_code => :in_census
-    :between_blocks if is_opener => :in_block(block)
+    :between_blocks if code == lines.opener_of(block) => :in_block(block)
     :between_blocks => fail @error("expected a block's opener, but found {code}")
     :in_census if code == census.count_code => :in_census
     :in_census if code == census.block_total_code => :before_file_total

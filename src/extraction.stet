@@ -204,8 +204,7 @@ fn codes_of_no_store(layout: Layout, records: [Record]) -> List<Code> {
     }
 
     code = record.code
-    is_frame = code == lines.header_code or code == lines.opener_of(code.block())
-    if record.store is not none or is_frame { continue }
+    if record.store is not none or code.is_header_or_opener() { continue }
     kind = layout.kinds[code]
     if kind.summary is none and not layout.is_in_definition(kind) { found.add(code) }
   }

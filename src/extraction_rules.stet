@@ -43,7 +43,7 @@ spec fn as_selected(record: Record, chosen: Set<List<u8>>) -> Selected {
 // Whether a record is a chosen store's, a definition's, a rebuilt summary or part of the frame.
 spec fn is_accounted_for(layout: Layout, record: Record) -> Bool {
   record.store is not none
-    or record.code.value is ['0', '0', '0', '0'] | [_, '0', '0', '1']
+    or record.code.is_header_or_opener_by_rule()
     or layout.kinds.get(record.code) is some(kind)
       and (kind.summary is not none or layout.is_in_definition_by_rule(kind))
 }

@@ -63,8 +63,7 @@ fn extraction_of(layout: Layout, register: [Text], stores: Str, omit: Str) -> Ex
 // Extracts stores from packed records. The answer is packed too, or says why it failed.
 pub fn extracted(layout: Str, records: Str, stores: Str, omit: Str = "") -> Text {
   register = register_of(records)
-  parsed = layout_of(layout)
-  extraction = extraction_of(parsed, register, stores, omit)
+  extraction = extraction_of(layout_of(layout), register, stores, omit)
   kept = extraction.finish() catch e {
     return match e {
       BadRegister(bad) => "{register[bad.line_number - 1]}: {bad.message}"
@@ -74,7 +73,7 @@ pub fn extracted(layout: Str, records: Str, stores: Str, omit: Str = "") -> Text
   }
 
   kept.records
-    .filter(record => parsed.kinds[record.code].depth() > 0)
+    .filter(record => not record.code.is_header_or_opener())
     .map(record => record.text[1..record.text.size - 1].utf8_lossy())
     .join(" ")
 }

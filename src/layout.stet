@@ -47,6 +47,11 @@ pub fn Kind.depth(self) -> Size { @ancestors.size }
 // Returns the codes from the block's opener down to this kind itself.
 pub fn Kind.path(self) -> List<Code> { @ancestors + [@code] }
 
+// The header and the openers have none, so it mustn't be one of those.
+pub fn Layout.parent_of(self, kind: Kind) -> read Kind {
+  @kinds[kind.ancestors.last() else panic("each other record is under one, if only an opener")]
+}
+
 pub fn Layout.is_per_store(self, kind: Kind) -> Bool {
   claim result == @is_per_store_by_rule(kind)
 

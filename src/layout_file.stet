@@ -191,8 +191,9 @@ fn check_rule(layout: Layout, kind: Kind, rule: Statement) {
     return
   }
 
-  parent_code = kind.ancestors.last() else fail rule.error("0000 can only have `refers` rules")
-  parent = layout.kinds[parent_code]
+  // An opener isn't declared, and so has no rules.
+  if kind.code.is_header_or_opener() { fail rule.error("0000 can only have `refers` rules") }
+  parent = layout.parent_of(kind)
   if layout.is_in_definition(parent) {
     fail rule.error("{kind.code} is under a definition, so it can only have `refers` rules")
   }
@@ -222,7 +223,9 @@ fn check_summary(layout: Layout, kind: Kind, summary: Summary, rule: Statement) 
   }
 
   source = layout.kinds[summary.source]
-  if source.depth() == 0 or source.summary is not none or layout.is_in_definition(source) {
+  if source.code.is_header_or_opener()
+      or source.summary is not none
+      or layout.is_in_definition(source) {
     fail rule.error("a summary can't be made from a header, a definition or another summary")
   }
 

@@ -1,4 +1,5 @@
 import ./helpers { Encoding }
+import ./samples { layout_with }
 import ./statuses { is_canceled }
 
 const header = "record 0000 has NAME\n"
@@ -28,6 +29,12 @@ test "records nest under their parents, or else under their block's opener" {
 
 test "a layout may be saved by a Windows editor" {
   expect parse("\u{feff}record 0000 has NAME\r\n").kinds[code("0000")].fields == ["NAME"]
+}
+
+test "just the header and the openers are under no other record" {
+  for _, kind in parse(header + layout_with([])).kinds {
+    expect kind.code.is_header_or_opener() == kind.ancestors.is_empty()
+  }
 }
 
 test "a layout needs a header, which stands alone" {

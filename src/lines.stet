@@ -28,6 +28,17 @@ pub fn opener_of(block: Block) -> Code { Code([block, '0', '0', '1']) }
 
 pub fn closer_of(block: Block) -> Code { Code([block, '9', '9', '0']) }
 
+pub spec fn Code.is_header_or_opener_by_rule(self) -> Bool {
+  @value is ['0', '0', '0', '0'] | [_, '0', '0', '1']
+}
+
+// These are the only records that are under no other.
+pub fn Code.is_header_or_opener(self) -> Bool {
+  claim result == @is_header_or_opener_by_rule()
+
+  self == header_code or self == opener_of(@block())
+}
+
 pub spec fn has_code(line: [u8], code: Code) -> Bool {
   line.size >= 6
     and line[0] == '|'

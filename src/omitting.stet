@@ -26,13 +26,13 @@ pub fn Omitted.add(edit self, layout: Layout, name: [u8]) {
   claim succeeds
     == (Code.read(name) is some(code)
       and layout.kinds.get(code) is some(kind)
-      and not kind.ancestors.is_empty()
+      and not code.is_header_or_opener_by_rule()
       and not layout.is_per_store_by_rule(kind))
 
   named = Code.read(name) else fail CantOmit { name, reason: "it isn't a record code" }
   kind = layout.kinds.get(named)
     else fail CantOmit { name, reason: "the layout doesn't declare it" }
-  if kind.depth() == 0 {
+  if named.is_header_or_opener() {
     fail CantOmit { name, reason: "it's part of the register's frame" }
   }
 

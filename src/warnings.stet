@@ -33,13 +33,9 @@ fn of_missing_parent(comparison: Comparison, missing: MissingParent) -> Text {
     "the extract"
   }
 
-  parent = if kind.ancestors[..] is [_, .., code] {
-    "{code}"
-  } else {
-    "block {Char(kind.code.block())}"
-  }
-
-  "{whose} has no {parent}, so {kind.code} leaves out its {summary.source} records"
+  parent = comparison.layout.parent_of(kind).code
+  lacking = if parent.is_header_or_opener() { "block {Char(parent.block())}" } else { "{parent}" }
+  "{whose} has no {lacking}, so {kind.code} leaves out its {summary.source} records"
 }
 
 // Returns a warning for each summary that couldn't be compared, unless it was omitted.
